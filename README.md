@@ -1,0 +1,2 @@
+# oldtv
+An invented console's color signal and the television that decodes it, as a Stet package.
