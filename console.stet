@@ -1,0 +1,118 @@
+// The console, which turns rows of palette indexes into a signal.
+
+import ./palette
+import ./signal { Phase, samples_per_line }
+
+pub const width = signal.picture_size / 2
+pub const height = signal.picture_lines
+
+pub data Row {
+  pixels: [u8; width] = [0; width],
+  // Without a burst, a television shows the row in gray.
+  has_burst: Bool = true,
+  // Turns the row's color wave upside down, along with its burst. Real colors stay as they are, and
+  // false ones become their opposites.
+  is_flipped: Bool = false,
+}
+
+pub data Frame { rows: List<Row> } where rows.size == height
+
+pub data WrongSize { size: Size }
+
+WrongSize is Shown {
+  fn text(self) -> Text {
+    "a frame needs {width} x {height} palette indexes, but got {@size}"
+  }
+}
+
+// Returns a black frame.
+pub fn Frame.new() -> Frame { Frame { rows: List.filled(height, Row {}) } }
+
+// Makes a frame from its palette indexes, row by row from the top left.
+pub fn Frame.from_indexes(indexes: [u8]) -> Frame fails WrongSize {
+  claim fails == (indexes.size != width * height)
+
+  if indexes.size != width * height { fail WrongSize { size: indexes.size } }
+  var frame = Frame.new()
+  for y in 0..height {
+    frame.rows[y].pixels.copy_from(indexes[y * width..(y + 1) * width])
+  }
+
+  frame
+}
+
+// Flips every other row's color wave, as a broadcast does. That lets a comb filter tell upright
+// stripes from colors. If `frame_number` counts up, the dots on colored edges crawl.
+pub fn Frame.alternate_wave(edit self, frame_number: Int = 0) {
+  for y in 0..height { @rows[y].is_flipped = y % 2 != frame_number.floor_mod(2) }
+}
+
+// Returns the frame's signal.
+pub fn Frame.encode(self) -> List<u8> {
+  claim result.size == signal.samples_per_frame
+
+  var samples = List<u8>()
+  samples.reserve(signal.samples_per_frame)
+  for line in 0..signal.lines_per_frame {
+    invariant samples.size == line * samples_per_line
+
+    samples.extend(
+      if line < signal.long_pulse_lines {
+        long_pulse_line
+      } else if @rows.get(line - signal.first_picture_line) is some(row) {
+        picture_line(row)
+      } else {
+        blank_line
+      }
+    )
+  }
+
+  samples
+}
+
+internal type Line = [u8; samples_per_line]
+
+internal const blank_line: Line = line_with_pulse(signal.pulse_size)
+const long_pulse_line: Line = line_with_pulse(signal.long_pulse_size)
+
+// Each color's level at each quarter of the wave's cycle.
+const levels: [[u8; 4]; 256] = all_levels()
+
+internal fn Row.phase(self) -> Phase {
+  if @is_flipped { 2 } else { 0 }
+}
+
+internal fn picture_line(row: Row) -> Line {
+  var line = blank_line
+  if row.has_burst {
+    for at in signal.burst_start..signal.burst_start + signal.burst_size {
+      wave = signal.burst_amplitude * signal.cosine[(at + row.phase()) % 4]
+      line[at] = u8(Int(signal.black_level) + wave)
+    }
+  }
+
+  for x, index in row.pixels {
+    at = signal.picture_start + 2 * x
+    quarter = (at + row.phase()) % 4
+    line[at..at + 2].copy_from(levels[index][quarter..quarter + 2])
+  }
+
+  line
+}
+
+fn line_with_pulse(size: Size) -> Line {
+  require size <= samples_per_line
+
+  var line = [signal.black_level; samples_per_line]
+  line[..size].fill(signal.pulse_level)
+  line
+}
+
+fn all_levels() -> [[u8; 4]; 256] {
+  var all = [[u8(0); 4]; 256]
+  for index in 0..256 {
+    for quarter in 0..4 { all[index][quarter] = palette.level(u8(index), quarter) }
+  }
+
+  all
+}

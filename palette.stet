@@ -1,0 +1,54 @@
+// The console's 256 colors. An index's high four bits are its hue, and the low four its brightness.
+
+import math { tau }
+import ./signal
+
+// 0 is gray. The rest go around the color wheel, from blue through red, yellow and green.
+pub type Hue = Int where 0 <= it < 16
+pub type Brightness = Int where 0 <= it < 16
+
+const white = 128
+const max_swing = 40
+
+// A color in the signal's units: its height above black, and the two parts of its color wave.
+pub data Color { y: Height, u: Swing, v: Swing }
+
+type Height = Int where 0 <= it <= white
+type Swing = Int where -max_swing <= it <= max_swing
+
+pub const colors: [Color; 256] = all_colors()
+
+pub fn color_index(hue: Hue, brightness: Brightness) -> u8 { u8(hue * 16 + brightness) }
+
+// Returns the level that the console sends for a color, at one quarter of the color wave's cycle.
+pub fn level(index: u8, quarter: signal.Phase) -> u8 {
+  // No color is ever as low as a timing pulse.
+  claim result >= signal.pulse_threshold
+
+  color = colors[index]
+  wave = color.u * signal.cosine[quarter] + color.v * signal.sine[quarter]
+  u8(Int(signal.black_level) + color.y + wave)
+}
+
+fn all_colors() -> [Color; 256] {
+  var all = [Color { y: 0, u: 0, v: 0 }; 256]
+  for hue in 0..16 {
+    for brightness in 0..16 { all[color_index(hue, brightness)] = mix(hue, brightness) }
+  }
+
+  all
+}
+
+fn mix(hue: Hue, brightness: Brightness) -> Color {
+  y = (brightness * white + 7) / 15
+  if hue == 0 { return Color { y, u: 0, v: 0 } }
+
+  // Near black and white, a screen has no room for a strong color.
+  swing = F64(min(max_swing, 10 + 6 * min(brightness, 15 - brightness)))
+  angle = tau * F64(hue - 1) / 15.0
+  Color { y, u: nearest(swing * angle.cos()), v: nearest(swing * angle.sin()) }
+}
+
+fn nearest(swing: F64) -> Swing {
+  swing.round().to_int(-max_swing, max_swing) else panic("a sine is between -1 and 1")
+}
