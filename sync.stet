@@ -1,0 +1,111 @@
+// The television's timing: where each line and frame starts, and which way a line's color wave is
+// turned.
+//
+// Left alone, the beam scans a little more slowly than the console. A pulse that comes near the end
+// of a scan cuts it short, and one at any other time is ignored. So a set that's out of step drifts
+// until the pulses come near enough, and from then on it stays locked.
+
+import ./signal { Phase }
+
+// The set's own pace, and the soonest that a pulse may cut it short, which is after the picture.
+pub const own_line_size = 916
+const min_line_size = 872
+pub const own_frame_lines = 276
+const min_frame_lines = signal.first_picture_line + signal.picture_lines
+
+// A dip that's shorter than this is noise.
+const min_pulse_size = 16
+
+// Only a long pulse is low here, between the burst and the picture.
+const long_pulse_probe = 160
+
+// How many samples have to arrive before a line can be scanned.
+pub const lookahead = own_line_size + min_pulse_size
+
+pub type RowNumber = Int where 0 <= it < signal.picture_lines
+type LineCount = Int where 0 <= it <= own_frame_lines
+
+// A new beam is at the end of a frame, so it's in step with a console that starts when it does.
+pub type Beam {
+  pub readonly lines_scanned: LineCount = signal.lines_per_frame,
+  is_at_pulse: Bool = true,
+  has_frame_lock: Bool = false,
+}
+
+// What the beam made of one line. It has no row if it's above or below the picture.
+pub data Scan { size: Size, row: RowNumber?, burst: Phase? }
+
+pub fn Beam.new() -> Beam { Beam {} }
+
+// Returns whether pulses started both the current frame and the next line.
+pub fn Beam.is_locked(self) -> Bool { @is_at_pulse and @has_frame_lock }
+
+// Scans the line that starts at the first sample.
+pub fn Beam.scan(edit self, samples: [u8]) -> Scan {
+  require samples.size >= lookahead
+
+  // No signal can stall the beam, or make it skip part of the picture.
+  claim signal.picture_start + signal.picture_size <= result.size <= own_line_size
+  claim @lines_scanned == old @lines_scanned + 1
+    or (@lines_scanned == 1 and old @lines_scanned >= min_frame_lines)
+
+  // With no pulses, it keeps its own pace.
+  claim if samples.all(level => level >= signal.pulse_threshold) {
+    result.size == own_line_size
+      and @lines_scanned == old @lines_scanned % own_frame_lines + 1
+      and not @is_locked()
+  }
+
+  // The burst and the long pulse are found by their distance from the line's start. If that wasn't
+  // a pulse, anything might be in their places.
+  burst = if @is_at_pulse { find_burst(samples) } else { none }
+  has_long_pulse = @is_at_pulse and is_low(samples, long_pulse_probe)
+
+  if has_long_pulse and @lines_scanned >= min_frame_lines {
+    (@lines_scanned, @has_frame_lock) = (0, true)
+  } else if @lines_scanned == own_frame_lines {
+    (@lines_scanned, @has_frame_lock) = (0, false)
+  }
+
+  row = RowNumber.of(@lines_scanned - signal.first_picture_line)
+  next_pulse = find_next_pulse(samples)
+  @lines_scanned += 1
+  @is_at_pulse = next_pulse is not none
+  Scan { size: next_pulse else own_line_size, row, burst }
+}
+
+fn find_next_pulse(samples: [u8]) -> Size? {
+  require samples.size >= lookahead
+
+  for at in min_line_size..=own_line_size {
+    if samples[at - 1] >= signal.pulse_threshold and is_low(samples, at) { return at }
+  }
+
+  none
+}
+
+fn is_low(samples: [u8], at: Size) -> Bool {
+  require at + min_pulse_size <= samples.size
+
+  samples[at..at + min_pulse_size].all(level => level < signal.pulse_threshold)
+}
+
+// Returns the phase that best matches the line's burst, or none if the burst has less than half of
+// its usual strength. The set shares the console's clock, so a phase is a whole number of samples.
+fn find_burst(samples: [u8]) -> Phase? {
+  require samples.size >= lookahead
+
+  var along_cosine = 0, along_sine = 0
+  for at in signal.burst_start..signal.burst_start + signal.burst_size by 4 {
+    along_cosine += Int(samples[at]) - samples[at + 2]
+    along_sine += Int(samples[at + 1]) - samples[at + 3]
+  }
+
+  full_strength = signal.burst_amplitude * signal.burst_size / 2
+  if max(along_cosine.abs(), along_sine.abs()) < full_strength / 2 { return none }
+  if along_cosine.abs() >= along_sine.abs() {
+    if along_cosine > 0 { 0 } else { 2 }
+  } else {
+    if along_sine > 0 { 3 } else { 1 }
+  }
+}
