@@ -4,10 +4,14 @@ pub module
 
 import ./console
 import ./palette
+import ./picture
 import ./signal
+import ./television
 
 pub const frame_width = console.width
 pub const frame_height = console.height
+pub const picture_width = picture.width
+pub const picture_height = picture.height
 pub const samples_per_line = signal.samples_per_line
 pub const samples_per_frame = signal.samples_per_frame
 
@@ -16,6 +20,12 @@ pub type Row = console.Row
 pub type WrongSize = console.WrongSize
 pub type Hue = palette.Hue
 pub type Brightness = palette.Brightness
+pub type Television = television.Television
+pub type Picture = picture.Picture
+pub type Rgb = picture.Rgb
 
 // Returns the palette index of a color.
 pub fn color_index(hue: Hue, brightness: Brightness) -> u8 { palette.color_index(hue, brightness) }
+
+// Returns the color that the television shows for a flat area of one palette index.
+pub fn color_of(index: u8) -> Rgb { palette.colors[index].rgb() }

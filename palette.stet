@@ -1,6 +1,7 @@
 // The console's 256 colors. An index's high four bits are its hue, and the low four its brightness.
 
 import math { tau }
+import ./picture { Rgb }
 import ./signal
 
 // 0 is gray. The rest go around the color wheel, from blue through red, yellow and green.
@@ -29,6 +30,17 @@ pub fn level(index: u8, quarter: signal.Phase) -> u8 {
   wave = color.u * signal.cosine[quarter] + color.v * signal.sine[quarter]
   u8(Int(signal.black_level) + color.y + wave)
 }
+
+pub fn Color.rgb(self) -> Rgb {
+  Rgb {
+    red: to_byte(4 * @y + 5 * @v),
+    green: to_byte(4 * @y - 2 * @u - 3 * @v),
+    blue: to_byte(4 * @y + 8 * @u),
+  }
+}
+
+// The strongest colors are beyond what a screen can show.
+fn to_byte(half_steps: Int) -> u8 { u8(((half_steps + 1) / 2).clamp(0, 255)) }
 
 fn all_colors() -> [Color; 256] {
   var all = [Color { y: 0, u: 0, v: 0 }; 256]

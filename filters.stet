@@ -1,0 +1,141 @@
+// Separates a line's brightness from its color, sample by sample.
+//
+// Multiplying the signal by the color wave, and smoothing that, gives the color. Putting the color
+// back on the wave, and taking that from the signal, leaves the brightness.
+//
+// Nothing is rounded or clamped before `Light.draw`, so the light from a line is exactly the sum of
+// the light from each of its samples.
+
+import ./picture
+import ./signal { Phase }
+
+const width = signal.picture_size
+
+// How far a sample's light spreads to each side: 5 for the color's filter, and 1 for softening.
+pub const reach = 6
+
+// The samples of a line that affect its picture.
+pub const window_start = signal.picture_start - reach
+pub const window_size = width + 2 * reach
+
+// These add up to 32, and cancel both the color wave and its double. Only half of the samples carry
+// each of u and v, so those come out 16 times as large as they went in.
+const color_weights: [i16; 11] = [1, 2, 3, 4, 4, 4, 4, 4, 3, 2, 1]
+
+// A line's color at each pixel, and at one more on each side.
+pub data Chroma { u: [i16; width + 2] = [0; width + 2], v: [i16; width + 2] = [0; width + 2] }
+
+// A line's pixels before they're rounded, in 64ths of a byte's step.
+pub data Light {
+  red: [i32; width] = [0; width],
+  green: [i32; width] = [0; width],
+  blue: [i32; width] = [0; width],
+}
+
+pub const fraction_bits = 6
+
+// The cosine, long enough to lay over a window at any phase.
+const wave: [i16; window_size + 6] = long_cosine()
+
+// A notch filter takes a line's color from that line alone.
+pub fn notch(window: [u8], phase: Phase) -> Light {
+  chroma = demodulate(window, phase)
+  separate(window, phase, chroma, chroma, true)
+}
+
+// Takes the color wave out as a notch filter does, and shows only the brightness. Any phase gives
+// the same brightness, so this needs no burst.
+pub fn gray(window: [u8]) -> Light {
+  chroma = demodulate(window, 0)
+  separate(window, 0, chroma, chroma, false)
+}
+
+pub simd fn demodulate(window: [u8], phase: Phase) -> Chroma {
+  require window.size == window_size
+
+  (cosine, sine) = waves(phase)
+  var on_cosine = [i16(0); window_size], on_sine = [i16(0); window_size]
+  for at in 0..window_size {
+    on_cosine[at] = above_black(window[at]) * cosine[at]
+    on_sine[at] = above_black(window[at]) * sine[at]
+  }
+
+  var chroma = Chroma {}
+  for at in 0..width + 2 {
+    chroma.u[at] = smooth(on_cosine, at)
+    chroma.v[at] = smooth(on_sine, at)
+  }
+
+  chroma
+}
+
+// Takes the mean of `first` and `second` to be the line's color.
+simd fn separate(
+  window: [u8],
+  phase: Phase,
+  first: Chroma,
+  second: Chroma,
+  has_color: Bool,
+) -> Light {
+  require window.size == window_size
+
+  // The sum of two colors is 32 times too large, so the signal is scaled to match.
+  (cosine, sine) = waves(phase)
+  var u = [i32(0); width + 2], v = [i32(0); width + 2], luma = [i32(0); width + 2]
+  for x in 0..width + 2 {
+    at = x + reach - 1
+    u[x] = i32(first.u[x]) + i32(second.u[x])
+    v[x] = i32(first.v[x]) + i32(second.v[x])
+    luma[x] = 32 * i32(above_black(window[at])) - u[x] * i32(cosine[at]) - v[x] * i32(sine[at])
+  }
+
+  // Softening cancels what's left at twice the wave's frequency, and brings white to 256.
+  gain = i32(if has_color { 1 } else { 0 })
+  var light = Light {}
+  for x in 0..width {
+    y = luma[x] + 2 * luma[x + 1] + luma[x + 2]
+    light.red[x] = y + gain * 5 * v[x + 1]
+    light.green[x] = y - gain * (2 * u[x + 1] + 3 * v[x + 1])
+    light.blue[x] = y + gain * 8 * u[x + 1]
+  }
+
+  light
+}
+
+pub simd fn Light.draw(self, edit rgba: [u8]) {
+  require rgba.size == picture.row_size
+
+  for x in 0..width {
+    rgba[4 * x] = to_byte(@red[x])
+    rgba[4 * x + 1] = to_byte(@green[x])
+    rgba[4 * x + 2] = to_byte(@blue[x])
+    rgba[4 * x + 3] = picture.opaque
+  }
+}
+
+// Rounds to the nearest step. A screen can't show less than black or more than white.
+inline fn to_byte(light: i32) -> u8 {
+  u8((((light >> (fraction_bits - 1)) + 1) >> 1).clamp(0, 255))
+}
+
+inline fn above_black(level: u8) -> i16 { i16(level) - i16(signal.black_level) }
+
+inline fn smooth(products: [i16; window_size], start: Size) -> i16 {
+  require start + color_weights.size <= window_size
+
+  var sum = i16(0)
+  for k in 0..color_weights.size { sum += color_weights[k] * products[start + k] }
+  sum
+}
+
+// Returns the cosine and the sine at each sample of a window.
+inline fn waves(phase: Phase) -> ([i16], [i16]) {
+  start = (window_start + phase) % 4
+  (wave[start..start + window_size], wave[start + 3..start + 3 + window_size])
+}
+
+fn long_cosine() -> [i16; window_size + 6] {
+  var all = [i16(0); window_size + 6]
+  for at in 0..all.size { all[at] = i16(signal.cosine[at % 4]) }
+  all
+}

@@ -1,0 +1,48 @@
+// The television, which scans a signal onto its screen.
+
+import ./filters
+import ./picture { Picture }
+import ./signal { Phase }
+import ./sync { Beam }
+
+pub type Television {
+  // Each row stays as it is until the beam next passes over it.
+  pub readonly picture: Picture,
+  // How many times the beam has reached the bottom of the picture.
+  pub readonly frames_scanned: Int = 0,
+  beam: Beam,
+  // The samples from the start of the next line, of which there are too few to scan it.
+  pending: List<u8> = [],
+}
+
+// Returns a set with a black screen, which is in step with a console that starts at the same time.
+pub fn Television.new() -> Television { Television { picture: Picture.black(), beam: Beam.new() } }
+
+// Returns whether the set is following the signal's timing pulses, and not its own pace.
+pub fn Television.is_locked(self) -> Bool { @beam.is_locked() }
+
+// Filters the next part of a signal onto the screen, sample by sample. The part may be of any size,
+// and may start and end anywhere.
+pub fn Television.receive(edit self, samples: [u8]) {
+  var rest = samples
+  while @pending.size + rest.size >= sync.lookahead {
+    needed = sync.lookahead - @pending.size
+    @pending.extend(rest[..needed])
+    rest = rest[needed..]
+
+    scan = @beam.scan(@pending)
+    if scan.row is some(row) { @draw_pending(row, scan.burst) }
+    @pending.remove_range(0, scan.size)
+  }
+
+  @pending.extend(rest)
+}
+
+fn Television.draw_pending(edit self, row: sync.RowNumber, burst: Phase?) {
+  require @pending.size == sync.lookahead
+
+  window = @pending[filters.window_start..filters.window_start + filters.window_size]
+  light = if burst is some(phase) { filters.notch(window, phase) } else { filters.gray(window) }
+  @picture.draw_row(row, (edit rgba) => light.draw(edit rgba))
+  if row == picture.height - 1 { @frames_scanned += 1 }
+}

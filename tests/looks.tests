@@ -1,0 +1,58 @@
+// What the viewer sees.
+
+import oldtv { Rgb }
+import ./helpers { black, flat_color, frame_of, is_gray_row, random_frame, shown, white }
+
+test "some of the palette's colors" {
+  expect oldtv.color_of(black) == Rgb { red: 0, green: 0, blue: 0 }
+  expect oldtv.color_of(white) == Rgb { red: 255, green: 255, blue: 255 }
+  expect oldtv.color_of(oldtv.color_index(1, 5)) == Rgb { red: 86, green: 46, blue: 246 }
+}
+
+test "every flat area keeps its palette color" {
+  var frame = frame_of((x, y) => u8(y / 15 * 16 + x / 20))
+  frame.alternate_wave()
+  picture = shown(frame.encode())
+  for index in 0..256 {
+    for y in index / 16 * 15 + 1..index / 16 * 15 + 15 {
+      for x in index % 16 * 40 + 6..index % 16 * 40 + 34 {
+        expect picture.pixel(x, y) == oldtv.color_of(u8(index))
+      }
+    }
+  }
+}
+
+test "gray stripes turn into a false color, and into its opposite if they move by a pixel" {
+  picture = shown(frame_of((x, y) => if (x + y / 120) % 2 == 0 { 0x09 } else { 0x06 }).encode())
+
+  // The grays are 77 and 51, which is a mean of 64 and a swing of 13 in both u and v.
+  expect flat_color(picture, 60) == Rgb { red: 161, green: 96, blue: 180 }
+  expect flat_color(picture, 180) == Rgb { red: 96, green: 161, blue: 76 }
+}
+
+test "dithering melts: any two colors that take turns become one flat color" (
+  a: [u8; 240],
+  b: [u8; 240],
+) {
+  picture = shown(frame_of((x, y) => if (x + y) % 2 == 0 { a[y] } else { b[y] }).encode())
+  for y in 0..240 { expect flat_color(picture, y) is not none }
+}
+
+test "a row with no burst is gray, and the others aren't" (seed: u64) {
+  frame = random_frame(seed)
+  picture = shown(frame.encode())
+  for y, row in frame.rows { expect is_gray_row(picture, y) == not row.has_burst }
+}
+
+test "a color without its burst keeps its brightness" {
+  var frame = frame_of((_, y) => u8(y))
+  for y in 0..240 { frame.rows[y].has_burst = false }
+  picture = shown(frame.encode())
+  for y in 0..240 { expect flat_color(picture, y) == oldtv.color_of(u8(y % 16)) }
+}
+
+test "a signal that's a few samples late gives the same picture" {
+  samples = random_frame(1).encode()
+  late = concat([samples[..9000], samples[9000 - each(1..=4)..]])
+  expect shown(late) == shown(samples)
+}
