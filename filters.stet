@@ -22,6 +22,9 @@ pub const window_size = width + 2 * reach
 // each of u and v, so those come out 16 times as large as they went in.
 const color_weights: [i16; 11] = [1, 2, 3, 4, 4, 4, 4, 4, 3, 2, 1]
 
+// How a television separates color from brightness.
+pub type Filter = notch | comb
+
 // A line's color at each pixel, and at one more on each side.
 pub data Chroma { u: [i16; width + 2] = [0; width + 2], v: [i16; width + 2] = [0; width + 2] }
 
@@ -37,10 +40,15 @@ pub const fraction_bits = 6
 // The cosine, long enough to lay over a window at any phase.
 const wave: [i16; window_size + 6] = long_cosine()
 
-// A notch filter takes a line's color from that line alone.
-pub fn notch(window: [u8], phase: Phase) -> Light {
-  chroma = demodulate(window, phase)
+// Filters a line whose own color is `chroma`. A notch filter takes the color from that line alone.
+pub fn notch(window: [u8], phase: Phase, chroma: Chroma) -> Light {
   separate(window, phase, chroma, chroma, true)
+}
+
+// A comb filter takes the mean of this line's color and the one above. Real colors agree from line
+// to line. A false color that changes sign cancels, and its detail stays in the brightness.
+pub fn comb(window: [u8], phase: Phase, chroma: Chroma, above: Chroma) -> Light {
+  separate(window, phase, chroma, above, true)
 }
 
 // Takes the color wave out as a notch filter does, and shows only the brightness. Any phase gives

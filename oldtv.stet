@@ -3,6 +3,7 @@
 pub module
 
 import ./console
+import ./filters
 import ./palette
 import ./picture
 import ./signal
@@ -21,6 +22,7 @@ pub type WrongSize = console.WrongSize
 pub type Hue = palette.Hue
 pub type Brightness = palette.Brightness
 pub type Television = television.Television
+pub type Filter = filters.Filter
 pub type Picture = picture.Picture
 pub type Rgb = picture.Rgb
 

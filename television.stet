@@ -1,11 +1,13 @@
 // The television, which scans a signal onto its screen.
 
-import ./filters
+import ./filters { Chroma, Filter, Light }
 import ./picture { Picture }
 import ./signal { Phase }
 import ./sync { Beam }
 
 pub type Television {
+  // This can be changed at any time.
+  pub filter: Filter,
   // Each row stays as it is until the beam next passes over it.
   pub readonly picture: Picture,
   // How many times the beam has reached the bottom of the picture.
@@ -13,10 +15,14 @@ pub type Television {
   beam: Beam,
   // The samples from the start of the next line, of which there are too few to scan it.
   pending: List<u8> = [],
+  // The color of the last line, if that was a row of the picture and had a burst.
+  chroma_above: Chroma? = none,
 }
 
 // Returns a set with a black screen, which is in step with a console that starts at the same time.
-pub fn Television.new() -> Television { Television { picture: Picture.black(), beam: Beam.new() } }
+pub fn Television.new(filter: Filter = :notch) -> Television {
+  Television { filter, picture: Picture.black(), beam: Beam.new() }
+}
 
 // Returns whether the set is following the signal's timing pulses, and not its own pace.
 pub fn Television.is_locked(self) -> Bool { @beam.is_locked() }
@@ -31,7 +37,7 @@ pub fn Television.receive(edit self, samples: [u8]) {
     rest = rest[needed..]
 
     scan = @beam.scan(@pending)
-    if scan.row is some(row) { @draw_pending(row, scan.burst) }
+    if scan.row is some(row) { @draw_pending(row, scan.burst) } else { @chroma_above = none }
     @pending.remove_range(0, scan.size)
   }
 
@@ -39,10 +45,28 @@ pub fn Television.receive(edit self, samples: [u8]) {
 }
 
 fn Television.draw_pending(edit self, row: sync.RowNumber, burst: Phase?) {
+  light = @filter_pending(burst)
+  @picture.draw_row(row, (edit rgba) => light.draw(edit rgba))
+  if row == picture.height - 1 { @frames_scanned += 1 }
+}
+
+fn Television.filter_pending(edit self, burst: Phase?) -> Light {
   require @pending.size == sync.lookahead
 
   window = @pending[filters.window_start..filters.window_start + filters.window_size]
-  light = if burst is some(phase) { filters.notch(window, phase) } else { filters.gray(window) }
-  @picture.draw_row(row, (edit rgba) => light.draw(edit rgba))
-  if row == picture.height - 1 { @frames_scanned += 1 }
+  phase = burst else {
+    @chroma_above = none
+    return filters.gray(window)
+  }
+
+  // With no color above it, a comb has nothing to compare, and works as a notch.
+  chroma = filters.demodulate(window, phase)
+  light = if @filter is :comb and @chroma_above is some(above) {
+    filters.comb(window, phase, chroma, above)
+  } else {
+    filters.notch(window, phase, chroma)
+  }
+
+  @chroma_above = chroma
+  light
 }

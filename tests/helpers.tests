@@ -1,4 +1,4 @@
-import oldtv { Frame, Picture, Rgb, Television }
+import oldtv { Filter, Frame, Picture, Rgb, Television }
 import random
 
 pub const black: u8 = 0x00
@@ -37,8 +37,8 @@ pub fn flat_color(picture: Picture, y: Int) -> Rgb? {
 }
 
 // Returns what a new set shows for a signal.
-pub fn shown(samples: [u8]) -> Picture {
-  var set = Television.new()
+pub fn shown(samples: [u8], filter: Filter = :notch) -> Picture {
+  var set = Television.new(filter)
   set.receive(samples)
   set.picture
 }

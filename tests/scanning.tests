@@ -5,7 +5,7 @@ import ./helpers { frame_of, is_gray_row, random_frame, shown, white }
 
 test "it makes no difference how a signal is cut up" (sizes: List<u16>, seed: u64) {
   samples = random_frame(seed).encode()[seed % 3..60 * 912]
-  var whole = Television.new(), pieces = Television.new(), at = 0
+  var whole = Television.new(:comb), pieces = Television.new(:comb), at = 0
   whole.receive(samples)
   for size in sizes {
     end = min(at + size % 2000, samples.size)
