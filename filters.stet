@@ -4,7 +4,7 @@
 // back on the wave, and taking that from the signal, leaves the brightness.
 //
 // Nothing is rounded or clamped before `Light.draw`, so the light from a line is exactly the sum of
-// the light from each of its samples.
+// the light from each of its samples. The tables in responses.stet depend on that.
 
 import ./picture
 import ./signal { Phase }

@@ -35,7 +35,13 @@ pub type Beam {
 // What the beam made of one line. It has no row if it's above or below the picture.
 pub data Scan { size: Size, row: RowNumber?, burst: Phase? }
 
+Beam is Equal
+
 pub fn Beam.new() -> Beam { Beam {} }
+
+pub fn Beam.locked_at_last_line() -> Beam {
+  Beam { lines_scanned: signal.lines_per_frame - 1, has_frame_lock: true }
+}
 
 // Returns whether pulses started both the current frame and the next line.
 pub fn Beam.is_locked(self) -> Bool { @is_at_pulse and @has_frame_lock }

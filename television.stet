@@ -1,7 +1,9 @@
 // The television, which scans a signal onto its screen.
 
+import ./console { Frame }
 import ./filters { Chroma, Filter, Light }
 import ./picture { Picture }
+import ./responses
 import ./signal { Phase }
 import ./sync { Beam }
 
@@ -26,6 +28,34 @@ pub fn Television.new(filter: Filter = :notch) -> Television {
 
 // Returns whether the set is following the signal's timing pulses, and not its own pace.
 pub fn Television.is_locked(self) -> Bool { @beam.is_locked() }
+
+// Shows one frame from a console, with exactly the effect of `receive(frame.encode())`. While the
+// set is in step with the console, it takes the pixels from tables, and makes no signal.
+pub fn Television.watch(edit self, frame: Frame) {
+  tested claim same as Television.plain_watch
+
+  // Until then, its lines or its frames straddle the console's, which the tables don't cover.
+  if not @is_in_step() { return @plain_watch(frame) }
+
+  for y in 0..picture.height {
+    @picture.draw_row(y, (edit rgba) => responses.draw_row(frame, y, @filter, edit rgba))
+  }
+
+  @frames_scanned += 1
+  @beam = Beam.locked_at_last_line()
+  @pending.clear()
+  @pending.extend(console.blank_line)
+  @chroma_above = none
+}
+
+fn Television.plain_watch(edit self, frame: Frame) { @receive(frame.encode()) }
+
+// Returns whether a console's frame that came next would be scanned from its first line. A line is
+// only scanned once the next has begun, so a set that has followed a frame still holds its last.
+fn Television.is_in_step(self) -> Bool {
+  (@beam == Beam.locked_at_last_line() and @pending == console.blank_line)
+    or (@beam == Beam.new() and @pending.is_empty())
+}
 
 // Filters the next part of a signal onto the screen, sample by sample. The part may be of any size,
 // and may start and end anywhere.

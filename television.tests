@@ -1,0 +1,15 @@
+import ./tests/helpers { random_frame }
+
+test "a set stays on the table-driven path, and gets back to it after a break" {
+  frame = random_frame(4)
+  var set = Television.new()
+  for _ in 0..2 {
+    expect set.is_in_step()
+    set.watch(frame)
+  }
+
+  set.receive(frame.encode()[..each(1, 912, 5000, 200_000)])
+  expect not set.is_in_step()
+  for _ in 0..22 { set.watch(frame) }
+  expect set.is_in_step()
+}
