@@ -15,6 +15,8 @@ pub const picture_width = picture.width
 pub const picture_height = picture.height
 pub const samples_per_line = signal.samples_per_line
 pub const samples_per_frame = signal.samples_per_frame
+pub const pulse_level: u8 = signal.pulse_level
+pub const black_level: u8 = signal.black_level
 
 pub type Frame = console.Frame
 pub type Row = console.Row

@@ -39,6 +39,17 @@ test "dithering melts: any two colors that take turns become one flat color" (
   for y in 0..240 { expect flat_color(picture, y) is not none }
 }
 
+test "with an alternating wave, a checkerboard's rows all melt into the same color" (
+  a: u8,
+  b: u8,
+  filter: Filter,
+) {
+  var frame = frame_of((x, y) => if (x + y) % 2 == 0 { a } else { b })
+  frame.alternate_wave()
+  picture = shown(frame.encode(), filter)
+  for y in 0..240 { expect flat_color(picture, y) == picture.pixel(320, 120) }
+}
+
 test "a row with no burst is gray, and the others aren't" (seed: u64, filter: Filter) {
   frame = random_frame(seed)
   picture = shown(frame.encode(), filter)

@@ -1,0 +1,15 @@
+test "the gray balloon comes out purple and green, and the banner gray" {
+  frame = scene.sunset()
+  expect frame.rows[52].pixels[50..90].all(index => index < 16)
+
+  picture = watch(frame, :notch)
+  (middle, side) = (picture.pixel(140, 52), picture.pixel(116, 52))
+  expect middle.blue > 200 and middle.green < 100 and side.green > 150 and side.blue < 100
+  expect picture.pixel(20, 230) == oldtv.color_of(0x03)
+}
+
+test "a bitmap has its size, and starts at the bottom left" {
+  file = bitmap.encode((x, y) => oldtv.Rgb { red: u8(y), green: u8(x % 256), blue: 7 })
+  expect file.size == 54 + 3 * 640 * 480 and file.le32(2) == u32(file.size)
+  expect file[54..60] == [7, 0, 239, 7, 1, 239]
+}
