@@ -17,6 +17,7 @@ pub const reach = 6
 // The samples of a line that affect its picture.
 pub const window_start = signal.picture_start - reach
 pub const window_size = width + 2 * reach
+pub type Window = [u8; window_size]
 
 // These add up to 32, and cancel both the color wave and its double. Only half of the samples carry
 // each of u and v, so those come out 16 times as large as they went in.
@@ -41,26 +42,24 @@ pub const fraction_bits = 6
 const wave: [i16; window_size + 6] = long_cosine()
 
 // Filters a line whose own color is `chroma`. A notch filter takes the color from that line alone.
-pub fn notch(window: [u8], phase: Phase, chroma: Chroma) -> Light {
+pub fn notch(window: Window, phase: Phase, chroma: Chroma) -> Light {
   separate(window, phase, chroma, chroma, true)
 }
 
 // A comb filter takes the mean of this line's color and the one above. Real colors agree from line
 // to line. A false color that changes sign cancels, and its detail stays in the brightness.
-pub fn comb(window: [u8], phase: Phase, chroma: Chroma, above: Chroma) -> Light {
+pub fn comb(window: Window, phase: Phase, chroma: Chroma, above: Chroma) -> Light {
   separate(window, phase, chroma, above, true)
 }
 
 // Takes the color wave out as a notch filter does, and shows only the brightness. Any phase gives
 // the same brightness, so this needs no burst.
-pub fn gray(window: [u8]) -> Light {
+pub fn gray(window: Window) -> Light {
   chroma = demodulate(window, 0)
   separate(window, 0, chroma, chroma, false)
 }
 
-pub simd fn demodulate(window: [u8], phase: Phase) -> Chroma {
-  require window.size == window_size
-
+pub simd fn demodulate(window: Window, phase: Phase) -> Chroma {
   (cosine, sine) = waves(phase)
   var on_cosine = [i16(0); window_size], on_sine = [i16(0); window_size]
   for at in 0..window_size {
@@ -79,14 +78,12 @@ pub simd fn demodulate(window: [u8], phase: Phase) -> Chroma {
 
 // Takes the mean of `first` and `second` to be the line's color.
 simd fn separate(
-  window: [u8],
+  window: Window,
   phase: Phase,
   first: Chroma,
   second: Chroma,
   has_color: Bool,
 ) -> Light {
-  require window.size == window_size
-
   // The sum of two colors is 32 times too large, so the signal is scaled to match.
   (cosine, sine) = waves(phase)
   var u = [i32(0); width + 2], v = [i32(0); width + 2], luma = [i32(0); width + 2]

@@ -2,6 +2,9 @@
 
 pub module
 
+// No frame and no signal can make an index, a shift or a sum go wrong.
+must only panic explicitly
+
 import ./console
 import ./filters
 import ./palette

@@ -40,7 +40,7 @@ pub fn Color.rgb(self) -> Rgb {
 }
 
 // The strongest colors are beyond what a screen can show.
-fn to_byte(half_steps: Int) -> u8 { u8(((half_steps + 1) / 2).clamp(0, 255)) }
+fn to_byte(half_steps: Int) -> u8 { u8(half_steps.ceil_div(2).clamp(0, 255)) }
 
 fn all_colors() -> [Color; 256] {
   var all = [Color { y: 0, u: 0, v: 0 }; 256]

@@ -22,7 +22,7 @@ pub fn Picture.pixel(self, x: Int, y: Int) -> Rgb {
 }
 
 internal fn Picture.black() -> Picture {
-  Picture { rgba: [0, 0, 0, opaque].repeat(width * height) }
+  Picture { rgba: List.filled_by(row_size * height, at => if at % 4 == 3 { opaque } else { 0 }) }
 }
 
 internal fn Picture.draw_row(edit self, y: Int, draw: fn(edit [u8])) {

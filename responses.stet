@@ -149,7 +149,7 @@ fn above_table(phase: Phase, above_phase: Phase) -> Table {
 const measured_pair = signal.picture_start + 6
 
 // Measures what a filter makes of each of a pair's four samples, and scales that by each color.
-fn tabulate(phase: Phase, filter: fn([u8]) -> Light) -> Table {
+fn tabulate(phase: Phase, filter: fn(filters.Window) -> Light) -> Table {
   var table = [[[[i16(0); lanes]; 4]; 256]; 2]
   for sample in 0..4 {
     var window = [signal.black_level; filters.window_size]
@@ -158,17 +158,18 @@ fn tabulate(phase: Phase, filter: fn([u8]) -> Light) -> Table {
 
     for index in 0..256 {
       level = palette.level(u8(index), (measured_pair + sample + phase) % 4)
-      add_light(light, i32(level) - i32(signal.black_level), edit table[sample / 2][index])
+      add_light(light, i16(level) - i16(signal.black_level), edit table[sample / 2][index])
     }
   }
 
   table
 }
 
-fn add_light(light: Light, scale: i32, edit response: Response) {
+fn add_light(light: Light, scale: i16, edit response: Response) {
   for x in 0..16 {
     for channel, value in [light.red[x], light.green[x], light.blue[x]] {
-      response[x / 4][x % 4 * 4 + channel] += i16(scale * value)
+      edit lane = response[x / 4][x % 4 * 4 + channel]
+      lane = i16.of(lane + Int(scale) * value) else panic("one pixel's light fits in a lane")
     }
   }
 }

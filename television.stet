@@ -19,7 +19,7 @@ pub type Television {
   pending: List<u8> = [],
   // The color of the last line, if that was a row of the picture and had a burst.
   chroma_above: Chroma? = none,
-}
+} where pending.size <= sync.lookahead
 
 // Returns a set with a black screen, which is in step with a console that starts at the same time.
 pub fn Television.new(filter: Filter = :notch) -> Television {
@@ -62,6 +62,8 @@ fn Television.is_in_step(self) -> Bool {
 pub fn Television.receive(edit self, samples: [u8]) {
   var rest = samples
   while @pending.size + rest.size >= sync.lookahead {
+    decreases @pending.size + rest.size
+
     needed = sync.lookahead - @pending.size
     @pending.extend(rest[..needed])
     rest = rest[needed..]
@@ -75,6 +77,8 @@ pub fn Television.receive(edit self, samples: [u8]) {
 }
 
 fn Television.draw_pending(edit self, row: sync.RowNumber, burst: Phase?) {
+  require @pending.size == sync.lookahead
+
   light = @filter_pending(burst)
   @picture.draw_row(row, (edit rgba) => light.draw(edit rgba))
   if row == picture.height - 1 { @frames_scanned += 1 }
@@ -83,7 +87,8 @@ fn Television.draw_pending(edit self, row: sync.RowNumber, burst: Phase?) {
 fn Television.filter_pending(edit self, burst: Phase?) -> Light {
   require @pending.size == sync.lookahead
 
-  window = @pending[filters.window_start..filters.window_start + filters.window_size]
+  var window = [u8(0); filters.window_size]
+  window.copy_from(@pending[filters.window_start..filters.window_start + filters.window_size])
   phase = burst else {
     @chroma_above = none
     return filters.gray(window)
