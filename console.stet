@@ -83,6 +83,11 @@ internal fn Row.phase(self) -> Phase {
 }
 
 internal fn picture_line(row: Row) -> Line {
+  // Whatever is drawn, the line's only pulse is the one at its start.
+  claim every at in 0..samples_per_line {
+    (result[at] < signal.pulse_threshold) == (at < signal.pulse_size)
+  }
+
   var line = blank_line
   if row.has_burst {
     for at in signal.burst_start..signal.burst_start + signal.burst_size {

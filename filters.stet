@@ -55,6 +55,8 @@ pub fn comb(window: Window, phase: Phase, chroma: Chroma, above: Chroma) -> Ligh
 // Takes the color wave out as a notch filter does, and shows only the brightness. Any phase gives
 // the same brightness, so this needs no burst.
 pub fn gray(window: Window) -> Light {
+  claim result.is_gray()
+
   chroma = demodulate(window, 0)
   separate(window, 0, chroma, chroma, false)
 }
@@ -107,8 +109,13 @@ simd fn separate(
   light
 }
 
+pub spec fn Light.is_gray(self) -> Bool {
+  every x in 0..width { @red[x] == @green[x] == @blue[x] }
+}
+
 pub simd fn Light.draw(self, edit rgba: [u8]) {
   require rgba.size == picture.row_size
+  claim if @is_gray() { picture.is_gray(rgba) }
 
   for x in 0..width {
     rgba[4 * x] = to_byte(@red[x])

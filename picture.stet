@@ -21,6 +21,10 @@ pub fn Picture.pixel(self, x: Int, y: Int) -> Rgb {
   Rgb { red: @rgba[at], green: @rgba[at + 1], blue: @rgba[at + 2] }
 }
 
+internal spec fn is_gray(rgba: [u8]) -> Bool {
+  every x in 0..rgba.size / 4 { rgba[4 * x] == rgba[4 * x + 1] == rgba[4 * x + 2] }
+}
+
 internal fn Picture.black() -> Picture {
   Picture { rgba: List.filled_by(row_size * height, at => if at % 4 == 3 { opaque } else { 0 }) }
 }

@@ -62,6 +62,9 @@ pub fn Beam.scan(edit self, samples: [u8]) -> Scan {
       and not @is_locked()
   }
 
+  // No color is found on a line that's flat where its burst should be, or that no pulse started.
+  claim if not old @is_at_pulse or has_no_burst(samples) { result.burst is none }
+
   // The burst and the long pulse are found by their distance from the line's start. If that wasn't
   // a pulse, anything might be in their places.
   burst = if @is_at_pulse { find_burst(samples) } else { none }
@@ -78,6 +81,12 @@ pub fn Beam.scan(edit self, samples: [u8]) -> Scan {
   @lines_scanned += 1
   @is_at_pulse = next_pulse is not none
   Scan { size: next_pulse else own_line_size, row, burst }
+}
+
+spec fn has_no_burst(samples: [u8]) -> Bool {
+  every at in signal.burst_start..signal.burst_start + signal.burst_size {
+    samples.get(at) == samples.get(signal.burst_start)
+  }
 }
 
 fn find_next_pulse(samples: [u8]) -> Size? {

@@ -79,6 +79,11 @@ pub fn Television.receive(edit self, samples: [u8]) {
 fn Television.draw_pending(edit self, row: sync.RowNumber, burst: Phase?) {
   require @pending.size == sync.lookahead
 
+  // A line with no color reference is shown in gray.
+  claim if burst is none {
+    picture.is_gray(@picture.rgba[row * picture.row_size..(row + 1) * picture.row_size])
+  }
+
   light = @filter_pending(burst)
   @picture.draw_row(row, (edit rgba) => light.draw(edit rgba))
   if row == picture.height - 1 { @frames_scanned += 1 }
