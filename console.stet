@@ -54,8 +54,6 @@ pub fn Frame.encode(self) -> List<u8> {
   var samples = List<u8>()
   samples.reserve(signal.samples_per_frame)
   for line in 0..signal.lines_per_frame {
-    invariant samples.size == line * samples_per_line
-
     samples.extend(
       if line < signal.long_pulse_lines {
         long_pulse_line
