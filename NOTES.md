@@ -12,3 +12,13 @@
 5. A flat area keeps its palette color, fine stripes turn into false colors, and dithering melts.
 6. No signal can crash the set, and it makes no difference how I cut a signal into pieces.
 7. The set keeps up with sixty frames a second.
+
+## Other rules that a user would notice
+- The screen is never cleared. A row keeps its pixels until the beam next passes over it, so in the middle of a scan the picture has parts of two frames.
+- A line is scanned only once 932 samples from its start have arrived. A whole frame's picture is still complete when its last sample has, since the frame ends with blank lines.
+- A new set is in step with a console that starts when it does, so its first picture is steady.
+- The set catches the next pulse after up to ten missing ones. After more, the picture leans until the beam has drifted all the way around, and if it has missed the start of a frame, the picture rolls.
+- A gray line has its color wave filtered out, so losing the burst doesn't bring fine stripes back.
+- A comb lets color bleed down by one row. On the top row, and under a gray one, it works as a notch.
+- The picture fades into the black beside it over the six pixels at each side, which may have colored fringes.
+- Black is always level 80. The set doesn't correct a signal that's offset or weak.
