@@ -1,7 +1,8 @@
 // The television, which scans a signal onto its screen.
 
 import ./console { Frame }
-import ./filters { Chroma, Filter, Light }
+import ./filters { Filter }
+import ./lines { ColorLine }
 import ./picture { Picture }
 import ./responses
 import ./signal { Phase }
@@ -17,8 +18,8 @@ pub type Television {
   beam: Beam,
   // The samples from the start of the next line, of which there are too few to scan it.
   pending: List<u8> = [],
-  // The color of the last line, if that was a row of the picture and had a burst.
-  chroma_above: Chroma? = none,
+  // The last line, if that was a row of the picture and had a burst.
+  above: ColorLine? = none,
 } where pending.size <= sync.lookahead
 
 // Returns a set with a black screen, which is in step with a console that starts at the same time.
@@ -45,7 +46,7 @@ pub fn Television.watch(edit self, frame: Frame) {
   @beam = Beam.locked_at_last_line()
   @pending.clear()
   @pending.extend(console.blank_line)
-  @chroma_above = none
+  @above = none
 }
 
 fn Television.plain_watch(edit self, frame: Frame) { @receive(frame.encode()) }
@@ -69,7 +70,7 @@ pub fn Television.receive(edit self, samples: [u8]) {
     rest = rest[needed..]
 
     scan = @beam.scan(@pending)
-    if scan.row is some(row) { @draw_pending(row, scan.burst) } else { @chroma_above = none }
+    if scan.row is some(row) { @draw_pending(row, scan.burst) } else { @above = none }
     @pending.remove_range(0, scan.size)
   }
 
@@ -80,33 +81,26 @@ fn Television.draw_pending(edit self, row: sync.RowNumber, burst: Phase?) {
   require @pending.size == sync.lookahead
 
   // A line with no color reference is shown in gray.
-  claim if burst is none {
+  tested claim if burst is none {
     picture.is_gray(@picture.rgba[row * picture.row_size..(row + 1) * picture.row_size])
   }
 
-  light = @filter_pending(burst)
-  @picture.draw_row(row, (edit rgba) => light.draw(edit rgba))
-  if row == picture.height - 1 { @frames_scanned += 1 }
-}
-
-fn Television.filter_pending(edit self, burst: Phase?) -> Light {
-  require @pending.size == sync.lookahead
-
   var window = [u8(0); filters.window_size]
   window.copy_from(@pending[filters.window_start..filters.window_start + filters.window_size])
-  phase = burst else {
-    @chroma_above = none
-    return filters.gray(window)
-  }
+  if burst is some(phase) {
+    // With no color above it, a comb has nothing to compare, and works as a notch.
+    line = ColorLine { window, phase }
+    if @filter is :comb and @above is some(above) {
+      @picture.draw_row(row, (edit rgba) => lines.draw(line, above, edit rgba))
+    } else {
+      @picture.draw_row(row, (edit rgba) => lines.draw(line, line, edit rgba))
+    }
 
-  // With no color above it, a comb has nothing to compare, and works as a notch.
-  chroma = filters.demodulate(window, phase)
-  light = if @filter is :comb and @chroma_above is some(above) {
-    filters.comb(window, phase, chroma, above)
+    @above = line
   } else {
-    filters.notch(window, phase, chroma)
+    @picture.draw_row(row, (edit rgba) => lines.draw_gray(window, edit rgba))
+    @above = none
   }
 
-  @chroma_above = chroma
-  light
+  if row == picture.height - 1 { @frames_scanned += 1 }
 }

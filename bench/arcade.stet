@@ -54,7 +54,10 @@ pub fn Game.draw(self, time: Size, edit indexes: [u8]) {
 fn draw_sky(y: Size, edit row: [u8]) {
   thresholds = [[0, 8, 2, 10], [12, 4, 14, 6], [3, 11, 1, 9], [15, 7, 13, 5]][y % 4]
   var pattern = [u8(0); tile_size]
-  for x in 0..tile_size { pattern[x] = color_index(1, 4 + (y + thresholds[x % 4]) / 16) }
+  for x in 0..tile_size {
+    pattern[x] = color_index(1, 4 + (y + thresholds[x % 4]) / 16)
+  }
+
   for x in 0..frame_width by tile_size { row[x..x + tile_size].copy_from(pattern) }
 }
 
@@ -83,7 +86,9 @@ fn Game.draw_status(self, time: Size, y: Size, edit row: [u8]) {
 fn draw_over(pixels: [u8; tile_size], edit row: [u8]) {
   require row.size == tile_size
 
-  for x in 0..tile_size { row[x] = if pixels[x] == 0 { row[x] } else { pixels[x] } }
+  for x in 0..tile_size {
+    row[x] = if pixels[x] == 0 { row[x] } else { pixels[x] }
+  }
 }
 
 fn bounce(distance: Int, limit: Int) -> Int { (distance % (2 * limit) - limit).abs() }
