@@ -4,7 +4,7 @@ import cpu/simd512
 import ./console
 import ./filters { Window }
 import ./picture
-import ./planes { Color, Luma, Planes, lanes, margin, strip_bytes }
+import ./planes { Color, Luma, Planes, lanes, margin }
 import ./signal { Phase }
 
 // A line that has a burst.
@@ -37,9 +37,7 @@ pub simd fn draw_gray(window: Window, edit rgba: [u8]) {
   simd512.enable()
   var parts = Planes {}
   separate(window, 0, window, 0, edit parts)
-  for strip in 0..planes.strips_per_row {
-    rgba[strip * strip_bytes..(strip + 1) * strip_bytes].copy_from(parts.paint_gray(strip))
-  }
+  parts.draw(false, edit rgba)
 }
 
 fn plain_draw_gray(window: Window, edit rgba: [u8]) {
@@ -54,9 +52,7 @@ simd fn draw_even(line: ColorLine, partner: ColorLine, edit rgba: [u8]) {
   simd512.enable()
   var parts = Planes {}
   separate(line.window, line.phase, partner.window, partner.phase, edit parts)
-  for strip in 0..planes.strips_per_row {
-    rgba[strip * strip_bytes..(strip + 1) * strip_bytes].copy_from(parts.paint(strip))
-  }
+  parts.draw(true, edit rgba)
 }
 
 // How many console pixels a window has, and where its first one goes in a plane.

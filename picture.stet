@@ -29,6 +29,8 @@ internal fn Picture.black() -> Picture {
   Picture { rgba: List.filled_by(row_size * height, at => if at % 4 == 3 { opaque } else { 0 }) }
 }
 
+internal fn Picture.draw(edit self, draw: fn(edit [u8])) { draw(edit @rgba[..]) }
+
 internal fn Picture.draw_row(edit self, y: Int, draw: fn(edit [u8])) {
   require 0 <= y < height
 

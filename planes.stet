@@ -4,6 +4,7 @@
 // second only v. So four numbers for each console pixel hold all that filters.stet works out, and
 // each fits in 16 bits. They're worked on in strips of 32 console pixels, which fill a vector.
 
+import cpu/simd512
 import ./console
 import ./filters
 import ./picture
@@ -11,10 +12,9 @@ import ./signal { Phase }
 
 pub const lanes = 32
 pub const strips_per_row = console.width / lanes
-pub const strip_bytes = picture.row_size / strips_per_row
+const strip_bytes = picture.row_size / strips_per_row
 
 pub type StripNumber = Int where 0 <= it < strips_per_row
-pub type Lane = Int where 0 <= it < lanes
 
 // Brightness is measured from mid-gray, which leaves room on both sides of it.
 pub const mid_gray: i16 = 144
@@ -26,7 +26,7 @@ pub const rounding: i16 = 1 << (filters.fraction_bits - 3)
 pub type Luma = i16 where -8192 <= it < 8192
 
 // A u or a v, in 16ths of a level.
-pub type Color = i16 where -2040 <= it <= 2040
+pub type Color = i16 where -2048 <= it < 2048
 
 // Console pixel x is at `margin + x`. Painting needs one more pixel on each side, and the rest of
 // the margins only keep the strips aligned.
@@ -40,7 +40,6 @@ pub data Planes {
   v: [Color; size] = [0; size],
 }
 
-pub type Strip = [u8; strip_bytes]
 pub type Sign = i16 where -1 <= it <= 1
 
 // Returns the wave's value at each console pixel of a strip that starts at an even one.
@@ -57,7 +56,24 @@ pub inline fn wave(phase: Phase) -> [Sign; lanes] {
   signs
 }
 
-pub inline fn Planes.paint(self, strip: StripNumber) -> Strip {
+pub simd fn Planes.draw(self, has_color: Bool, edit rgba: [u8]) {
+  require rgba.size == picture.row_size
+
+  simd512.enable()
+  if has_color {
+    for strip in 0..strips_per_row {
+      @paint(strip, edit rgba[strip * strip_bytes..(strip + 1) * strip_bytes])
+    }
+  } else {
+    for strip in 0..strips_per_row {
+      @paint_gray(strip, edit rgba[strip * strip_bytes..(strip + 1) * strip_bytes])
+    }
+  }
+}
+
+inline fn Planes.paint(self, strip: StripNumber, edit rgba: [u8]) {
+  require rgba.size == strip_bytes
+
   var red = [[i16(0); lanes]; 2], green = [[i16(0); lanes]; 2], blue = [[i16(0); lanes]; 2]
   for x in 0..lanes {
     at = margin + strip * lanes + x
@@ -75,17 +91,19 @@ pub inline fn Planes.paint(self, strip: StripNumber) -> Strip {
     blue[1][x] = second.saturating_add(8 * u_between)
   }
 
-  interleave(to_channel(red), to_channel(green), to_channel(blue))
+  interleave(to_channel(red), to_channel(green), to_channel(blue), edit rgba)
 }
 
-pub inline fn Planes.paint_gray(self, strip: StripNumber) -> Strip {
+inline fn Planes.paint_gray(self, strip: StripNumber, edit rgba: [u8]) {
+  require rgba.size == strip_bytes
+
   var light = [[i16(0); lanes]; 2]
   for x in 0..lanes {
     (light[0][x], light[1][x]) = @softened(margin + strip * lanes + x)
   }
 
   gray = to_channel(light)
-  interleave(gray, gray, gray)
+  interleave(gray, gray, gray, edit rgba)
 }
 
 // Returns the brightness at a console pixel's two samples, with weights of 1, 2 and 1.
@@ -101,36 +119,33 @@ inline fn Planes.softened(self, at: Size) -> (i16, i16) {
 // within each quarter of a vector: a quarter has four pixels from each quarter of the strip.
 type Channel = [u8; 2 * lanes]
 
-// The bytes are narrowed in the order that's one instruction on x86, and then moved by another.
+// Takes the light at the first and the second sample of each console pixel.
 inline fn to_channel(light: [[i16; lanes]; 2]) -> Channel {
-  var packed: Channel = [0; 2 * lanes], channel: Channel = [0; 2 * lanes]
+  var steps = [i8(0); 2 * lanes], channel: Channel = [0; 2 * lanes]
   for at in 0..2 * lanes {
-    packed[at] = to_byte(light[at / 8 % 2][at / 16 * 8 + at % 8])
+    steps[at] = i8((light[at / lanes][at % lanes] >> filters.fraction_bits).clamp(-128, 127))
   }
 
+  // Flipping a signed byte's top bit measures it from black, and not from mid-gray.
   for at in 0..2 * lanes {
     x = at % 16 / 4 * 16 + at / 16 * 4 + at % 4
-    channel[at] = packed[x / 16 * 16 + x % 2 * 8 + x % 16 / 2] ^ 0x80
+    channel[at] = u8.wrap(steps[x % 2 * lanes + x / 2]) ^ 0x80
   }
 
   channel
 }
 
-// Returns a signed byte's bits. Flipping the top one then measures it from black.
-inline fn to_byte(light: i16) -> u8 { u8.wrap((light >> filters.fraction_bits).clamp(-128, 127)) }
+inline fn interleave(red: Channel, green: Channel, blue: Channel, edit rgba: [u8]) {
+  require rgba.size == strip_bytes
 
-inline fn interleave(red: Channel, green: Channel, blue: Channel) -> Strip {
   channels = [red, green, blue]
-  var strip: Strip = [0; strip_bytes]
   for quarter in 0..4 {
-    var rgba = [u8(0); 64]
+    var bytes = [u8(0); 64]
     for at in 0..64 {
       from = at / 16 * 16 + 4 * quarter + at % 16 / 4
-      rgba[at] = if at % 4 == 3 { picture.opaque } else { channels[at % 4][from] }
+      bytes[at] = if at % 4 == 3 { picture.opaque } else { channels[at % 4][from] }
     }
 
-    strip[64 * quarter..64 * quarter + 64].copy_from(rgba)
+    rgba[64 * quarter..64 * quarter + 64].copy_from(bytes)
   }
-
-  strip
 }

@@ -1,175 +1,216 @@
 // The table-driven path, which goes from palette indexes to pixels without making a signal.
 //
-// The filters are linear, so a row's light is the sum of each console pixel's response: the light
-// that it would give alone, on black. The responses are worked out when the package is built, by
-// running the filters themselves.
+// The filters are linear, so a row's brightness and color are the sum of each console pixel's
+// response: what it would give alone, on black. The responses are worked out when the package is
+// built, by running the plain color filter itself.
 //
-// The console's pixels are taken in pairs, and the screen's in blocks of four, whose red, green,
-// blue and alpha fill one vector of 16 lanes. Pair n is pixels 2n - 1 and 2n, which makes its light
-// fall exactly on the four blocks n - 2 to n + 1.
+// A response reaches two pixels to each side. So the responses of a group of four pixels fall on a
+// block of eight, whose four planes fill one vector. A pixel costs one lookup and one addition,
+// under either filter, since a comb uses the sums that it already has for the row above.
 
+import cpu/simd512
 import ./console { Frame, Row }
-import ./filters { Chroma, Filter, Light }
+import ./filters { Filter }
 import ./palette
 import ./picture
+import ./planes { Color, Luma, Planes, Sign, StripNumber, lanes, margin }
 import ./signal { Phase }
 
-const lanes = 16
-const blocks_per_row = picture.width / 4
+const group_size = 4
+const block_size = 8
 
+// Eight pixels of each plane in turn: the first luma, the second luma, u and v. The lumas have had
+// half of their color wave taken out, and the row's partner gives the other half.
 type Block = [i16; lanes]
-type Response = [Block; 4]
 
-// The response of each palette index, as the first and as the second pixel of a pair.
-type Table = [[Response; 256]; 2]
+// A block for each palette index, at each place in a group.
+type Table = [i16; group_size * place_size]
+const place_size = 256 * lanes
 
 // These are indexed by whether the row is flipped.
-const gray_tables = [gray_table(0), gray_table(2)]
-const notch_tables = [notch_table(0), notch_table(2)]
-const comb_tables = [comb_table(0), comb_table(2)]
+const tables = [tabulate(0), tabulate(2)]
 
-// What a comb adds from the row above, by whether this row is flipped and then whether that one is.
-const above_tables = [
-  [above_table(0, 0), above_table(0, 2)],
-  [above_table(2, 0), above_table(2, 2)],
-]
+// A response is kept in the top bits of its lane. Part of a sum may wrap, but the whole never does.
+// The tests check that, for the worst row there can be.
+const luma_shift = 3
+const color_shift = 5
 
-// A lane can hold 1,024 steps, so its zero is moved to mid-gray to leave room on both sides. Part
-// of a sum may wrap, but the whole never does. The tests check that, for the worst row there can
-// be.
-const mid_gray: i16 = 128
-const step: i16 = 1 << filters.fraction_bits
-const bias: Block = starting_block()
+// The color of one row, which is half of what's shown.
+type HalfColor = i16 where -1024 <= it < 1024
 
-// A row's indexes with black on both sides, so that its first and last pairs are like the others.
-type Pairs = [u8; 2 * (blocks_per_row + 2)]
+// Where an index's response is, among those for a place.
+type Offset = u16 where it <= place_size - lanes
 
-pub fn draw_row(frame: Frame, y: Size, filter: Filter, edit rgba: [u8]) {
-  require y < console.height, rgba.size == picture.row_size
+// These are laid out like planes, with black in the margins.
+type Offsets = [Offset; planes.size]
+type RowColors = [[HalfColor; planes.size]; 2]
 
-  row = frame.rows[y]
-  flip = Int(row.is_flipped)
-  if not row.has_burst {
-    draw_from_one(gray_tables[flip], row, edit rgba)
-  } else if filter is :comb and frame.rows.get(y - 1) is some(above) and above.has_burst {
-    above_table = above_tables[flip][Int(above.is_flipped)]
-    draw_from_two(comb_tables[flip], row, above_table, above, edit rgba)
-  } else {
-    draw_from_one(notch_tables[flip], row, edit rgba)
-  }
-}
+pub simd fn draw(frame: Frame, filter: Filter, edit rgba: [u8]) {
+  require rgba.size == picture.row_size * picture.height
 
-simd fn draw_from_one(table: Table, row: Row, edit rgba: [u8]) {
-  require rgba.size == picture.row_size
-
-  pairs = pairs_of(row)
-  draw_pairs(edit rgba, (pair, edit sums) => add_pair(table, pairs, pair, edit sums))
-}
-
-simd fn draw_from_two(table: Table, row: Row, above_table: Table, above: Row, edit rgba: [u8]) {
-  require rgba.size == picture.row_size
-
-  pairs = pairs_of(row)
-  above_pairs = pairs_of(above)
-  draw_pairs(edit rgba, (pair, edit sums) => {
-    add_pair(table, pairs, pair, edit sums)
-    add_pair(above_table, above_pairs, pair, edit sums)
-  })
-}
-
-type PairNumber = Int where 0 <= it < blocks_per_row + 2
-
-// Slides four running sums along the row. Each pair finishes the oldest of them.
-inline fn draw_pairs(edit rgba: [u8], add: fn(PairNumber, edit Response)) {
-  require rgba.size == picture.row_size
-
-  var sums = [bias; 4]
-  for pair in 0..2 {
-    add(pair, edit sums)
-    sums = [sums[1], sums[2], sums[3], bias]
-  }
-
-  for block in 0..blocks_per_row {
-    add(block + 2, edit sums)
-    var bytes = [u8(0); lanes]
-    for lane in 0..lanes {
-      bytes[lane] = u8(((sums[0][lane] >> filters.fraction_bits) + mid_gray).clamp(0, 255))
+  simd512.enable()
+  var offsets: Offsets = [0; planes.size], colors: RowColors = [[0; planes.size]; 2]
+  var parts = Planes {}, has_color_above = false
+  for y, row in frame.rows {
+    for strip in 0..planes.strips_per_row {
+      for x in 0..lanes {
+        offsets[margin + strip * lanes + x] = u16(row.pixels[strip * lanes + x]) * lanes
+      }
     }
 
-    rgba[block * lanes..(block + 1) * lanes].copy_from(bytes)
-    sums = [sums[1], sums[2], sums[3], bias]
-  }
-}
-
-inline fn add_pair(table: Table, pairs: Pairs, pair: PairNumber, edit sums: Response) {
-  first = pairs[2 * pair]
-  second = pairs[2 * pair + 1]
-  for block in 0..4 {
-    for lane in 0..lanes {
-      sums[block][lane] =
-        sums[block][lane] +% table[0][first][block][lane] +% table[1][second][block][lane]
+    table = tables[Int(row.is_flipped)]
+    if filter is :comb and row.has_burst and has_color_above {
+      separate(table, offsets, row.phase(), true, edit colors, edit parts)
+    } else {
+      separate(table, offsets, row.phase(), false, edit colors, edit parts)
     }
+
+    parts.draw(row.has_burst, edit rgba[y * picture.row_size..(y + 1) * picture.row_size])
+    has_color_above = row.has_burst
   }
 }
 
-inline fn pairs_of(row: Row) -> Pairs {
-  var pairs: Pairs = [0; 2 * (blocks_per_row + 2)]
-  pairs[1..1 + console.width].copy_from(row.pixels)
-  pairs
-}
+// Adds up a row's responses. `colors` has those of the row above, and is left with this row's.
+inline fn separate(
+  table: Table,
+  offsets: Offsets,
+  phase: Phase,
+  is_comb: Bool,
+  edit colors: RowColors,
+  edit parts: Planes,
+) {
+  wave = planes.wave(phase)
 
-// Adds half a step so that a shift will round, and makes the alpha lanes opaque.
-fn starting_block() -> Block {
-  var block = [step / 2 - mid_gray * step; lanes]
-  for lane in 3..lanes by 4 { block[lane] = (i16(picture.opaque) - mid_gray) * step }
-  block
-}
-
-fn gray_table(phase: Phase) -> Table { tabulate(phase, window => filters.gray(window)) }
-
-fn notch_table(phase: Phase) -> Table {
-  tabulate(phase, window => filters.notch(window, phase, filters.demodulate(window, phase)))
-}
-
-fn comb_table(phase: Phase) -> Table {
-  tabulate(
-    phase,
-    window => filters.comb(window, phase, filters.demodulate(window, phase), Chroma {}),
+  // Only one group reaches the pixel that's just past each end of the row.
+  var left = add_group(table, offsets, margin - 2)
+  (parts.second_luma[margin - 1], parts.v[margin - 1]) = mix(
+    left[block_size + 3],
+    left[3 * block_size + 3],
+    wave[1],
+    is_comb,
+    edit colors[1][margin - 1],
   )
+
+  for strip in 0..planes.strips_per_row {
+    sums = add_strip(table, offsets, strip, edit left)
+    for x in 0..lanes {
+      at = margin + strip * lanes + x
+      (parts.first_luma[at], parts.u[at]) =
+        mix(sums[0][x], sums[2][x], wave[x], is_comb, edit colors[0][at])
+      (parts.second_luma[at], parts.v[at]) =
+        mix(sums[1][x], sums[3][x], wave[x], is_comb, edit colors[1][at])
+    }
+  }
+
+  end = margin + console.width
+  (parts.first_luma[end], parts.u[end]) =
+    mix(left[4], left[2 * block_size + 4], wave[0], is_comb, edit colors[0][end])
 }
 
-fn above_table(phase: Phase, above_phase: Phase) -> Table {
-  black = [signal.black_level; filters.window_size]
-  tabulate(above_phase, window => {
-    filters.comb(black, phase, Chroma {}, filters.demodulate(window, above_phase))
-  })
+// Adds the partner's half of the color, and takes that half's wave out of the luma.
+inline fn mix(
+  luma_sum: i16,
+  color_sum: i16,
+  wave: Sign,
+  is_comb: Bool,
+  edit above: HalfColor,
+) -> (Luma, Color) {
+  own = color_sum >> color_shift
+  partner = if is_comb { above } else { own }
+  above = own
+  ((luma_sum >> luma_shift) - 2 * wave * partner, own + partner)
 }
 
-// Where the samples of pair 2 start. Its light falls on the screen's first four blocks.
-const measured_pair = signal.picture_start + 6
+// Returns the sums for each plane of a strip. `left` is the group that straddles the strip's start,
+// and is left as the one that straddles its end.
+inline fn add_strip(
+  table: Table,
+  offsets: Offsets,
+  strip: StripNumber,
+  edit left: Block,
+) -> [[i16; lanes]; 4] {
+  var blocks = [[i16(0); lanes]; 4]
+  for block in 0..4 {
+    start = margin + strip * lanes + block * block_size
+    middle = add_group(table, offsets, start + 2)
+    right = add_group(table, offsets, start + 6)
+    for lane in 0..lanes {
+      sides = if lane % block_size < 4 { left[lane + 4] } else { right[lane - 4] }
+      blocks[block][lane] = middle[lane] +% sides
+    }
 
-// Measures what a filter makes of each of a pair's four samples, and scales that by each color.
-fn tabulate(phase: Phase, filter: fn(filters.Window) -> Light) -> Table {
-  var table = [[[[i16(0); lanes]; 4]; 256]; 2]
-  for sample in 0..4 {
-    var window = [signal.black_level; filters.window_size]
-    window[measured_pair + sample - filters.window_start] += 1
-    light = filter(window)
+    left = right
+  }
 
-    for index in 0..256 {
-      level = palette.level(u8(index), (measured_pair + sample + phase) % 4)
-      add_light(light, i16(level) - i16(signal.black_level), edit table[sample / 2][index])
+  deal(deal(blocks))
+}
+
+// Returns the block that's centered on the four pixels from `start`.
+inline fn add_group(table: Table, offsets: Offsets, start: Size) -> Block {
+  require start + group_size <= planes.size
+
+  var sums: Block = [0; lanes]
+  for place in 0..group_size {
+    response = place * place_size + offsets[start + place]
+    for lane in 0..lanes { sums[lane] = sums[lane] +% table[response + lane] }
+  }
+
+  sums
+}
+
+// Of the 16 runs of eight lanes, puts the even ones first and the odd ones after them. Doing that
+// twice turns four blocks into four planes.
+inline fn deal(rows: [[i16; lanes]; 4]) -> [[i16; lanes]; 4] {
+  var dealt = [[i16(0); lanes]; 4]
+  for row in 0..4 {
+    for lane in 0..lanes {
+      from = lane / 8 % 2 * 16 + row / 2 * 8 + lane % 8
+      dealt[row][lane] = if lane < 16 {
+        rows[row % 2 * 2][from]
+      } else {
+        rows[row % 2 * 2 + 1][from]
+      }
+    }
+  }
+
+  dealt
+}
+
+// Measures what the filter makes of each of a group's samples, and scales that by each color.
+fn tabulate(phase: Phase) -> Table {
+  var table: Table = [0; group_size * place_size]
+  for place in 0..group_size {
+    for half in 0..2 {
+      // The block that's measured is the screen's first.
+      x = 2 * (place + 2) + half
+      var window = [signal.black_level; filters.window_size]
+      window[filters.reach + x] += 1
+      chroma = filters.demodulate(window, phase)
+      colors = if half == 0 { chroma.u } else { chroma.v }
+
+      for index in 0..256 {
+        height =
+          Int(palette.level(u8(index), (signal.picture_start + x + phase) % 4)) - signal.black_level
+        for pixel in 0..block_size {
+          color = height * colors[2 * pixel + half + 1] / 2
+          own = if pixel == place + 2 {
+            32 * (height + signal.black_level - planes.mid_gray) + planes.rounding
+          } else {
+            0
+          }
+
+          luma = own - 2 * color * signal.cosine[(signal.picture_start + 2 * pixel + phase) % 4]
+          at = place * place_size + index * lanes + half * block_size + pixel
+          table[at] = to_lane(luma, luma_shift)
+          table[at + 2 * block_size] = to_lane(color, color_shift)
+        }
+      }
     }
   }
 
   table
 }
 
-fn add_light(light: Light, scale: i16, edit response: Response) {
-  for x in 0..16 {
-    for channel, value in [light.red[x], light.green[x], light.blue[x]] {
-      edit lane = response[x / 4][x % 4 * 4 + channel]
-      lane = i16.of(lane + Int(scale) * value) else panic("one pixel's light fits in a lane")
-    }
-  }
+fn to_lane(response: Int, shift: Int) -> i16 {
+  i16.of(response * (1 << shift)) else panic("one pixel's response fits in a lane")
 }

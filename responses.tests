@@ -1,41 +1,32 @@
-data Range { low: Int = 0, high: Int = 0 }
+fn responses_at(table: Table, place: Int, lane: Int) -> List<Int> {
+  List.filled_by(256, index => Int(table[place * place_size + index * lanes + lane]))
+}
 
 // Each console pixel adds its response whatever the others are. So a lane's lowest and highest sums
-// come from choosing the worst index for each pixel separately.
-fn range_of_sums(tables: [Table], lane: Int) -> Range {
-  var range = Range { low: bias[lane], high: bias[lane] }
-  for table in tables {
-    for responses in table {
-      for block in 0..4 {
-        values = responses.map(response => Int(response[block][lane]))
-        range.low += values.min() else panic("there are 256")
-        range.high += values.max() else panic("there are 256")
+// come from choosing the worst index for each pixel separately. Two groups fall on each lane, half
+// a block apart.
+test "no row can overflow a lane" {
+  table = tables[each(0..2)]
+  for lane in 0..lanes {
+    var low = 0, high = 0
+    for place in 0..group_size {
+      for source in [lane, lane ^ (block_size / 2)] {
+        values = responses_at(table, place, source)
+        low += values.min() else panic("there are 256")
+        high += values.max() else panic("there are 256")
       }
     }
-  }
 
-  range
+    expect -32_768 <= low and high <= 32_767
+  }
 }
 
-test "no row can overflow a lane" {
-  flip = each(0..2)
-  for tables in [
-    [gray_tables[flip]].list(),
-    [notch_tables[flip]],
-    [comb_tables[flip], above_tables[flip][0]],
-    [comb_tables[flip], above_tables[flip][1]],
-  ] {
+test "the black that pads a row gives nothing but its own luma" {
+  table = tables[each(0..2)]
+  for place in 0..group_size {
     for lane in 0..lanes {
-      range = range_of_sums(tables, lane)
-      expect -32_768 <= range.low and range.high <= 32_767
-    }
-  }
-}
-
-test "the black that pads a row gives no light" {
-  for tables in [gray_tables, notch_tables, comb_tables, above_tables[0], above_tables[1]] {
-    for table in tables {
-      for responses in table { expect responses[0] == [[0; lanes]; 4] }
+      is_own_luma = lane < 2 * block_size and lane % block_size == place + 2
+      expect is_own_luma or responses_at(table, place, lane)[0] == 0
     }
   }
 }

@@ -38,10 +38,7 @@ pub fn Television.watch(edit self, frame: Frame) {
   // Until then, its lines or its frames straddle the console's, which the tables don't cover.
   if not @is_in_step() { return @plain_watch(frame) }
 
-  for y in 0..picture.height {
-    @picture.draw_row(y, (edit rgba) => responses.draw_row(frame, y, @filter, edit rgba))
-  }
-
+  @picture.draw((edit rgba) => responses.draw(frame, @filter, edit rgba))
   @frames_scanned += 1
   @beam = Beam.locked_at_last_line()
   @pending.clear()

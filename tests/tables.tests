@@ -34,7 +34,7 @@ test "the harshest colors, which go far past black and white" (seed: u64, filter
 
 // This reaches every entry of every table, with the dots too far apart to meet. They're on gray, so
 // that what they take away shows too.
-test "every index alone, on both sides of a pair, under every kind of row" {
+test "every index alone, at each place in a group, under every kind of row" {
   (filter, has_burst) = each<(Filter, Bool)>((:notch, false), (:notch, true), (:comb, true))
   (is_flipped, is_flipped_above) = each((false, false), (false, true), (true, false), (true, true))
   var frame = frame_of((_, _) => 0x08)
@@ -43,8 +43,8 @@ test "every index alone, on both sides of a pair, under every kind of row" {
     frame.rows[y].is_flipped = if y % 2 == 0 { is_flipped_above } else { is_flipped }
   }
 
-  for dot in 0..512 {
-    frame.rows[dot / 32 * 3 + 1].pixels[dot % 32 * 10 + dot / 256] = u8(dot % 256)
+  for dot in 0..1024 {
+    frame.rows[dot / 16 * 3 + 1].pixels[dot % 16 * 20 + dot / 256] = u8(dot % 256)
   }
 
   expect watched(frame, filter) == shown(frame.encode(), filter)
