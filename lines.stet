@@ -4,7 +4,7 @@ import cpu/simd512
 import ./console
 import ./filters { Window }
 import ./picture
-import ./planes { Color, Luma, Planes, lanes, margin }
+import ./planes { Color, Luma, Planes, Strips, lanes, margin }
 import ./signal { Phase }
 
 // A line that has a burst.
@@ -37,7 +37,7 @@ pub simd fn draw_gray(window: Window, edit rgba: [u8]) {
   simd512.enable()
   var parts = Planes {}
   separate(window, 0, window, 0, edit parts)
-  parts.draw(false, edit rgba)
+  parts.draw(false, Strips {}, edit rgba)
 }
 
 fn plain_draw_gray(window: Window, edit rgba: [u8]) {
@@ -52,7 +52,7 @@ simd fn draw_even(line: ColorLine, partner: ColorLine, edit rgba: [u8]) {
   simd512.enable()
   var parts = Planes {}
   separate(line.window, line.phase, partner.window, partner.phase, edit parts)
-  parts.draw(true, edit rgba)
+  parts.draw(true, Strips {}, edit rgba)
 }
 
 // How many console pixels a window has, and where its first one goes in a plane.

@@ -16,6 +16,11 @@ const strip_bytes = picture.row_size / strips_per_row
 
 pub type StripNumber = Int where 0 <= it < strips_per_row
 
+// Some of a row's strips, with a bit for each.
+pub data Strips { bits: u16 = 0 }
+
+pub inline fn Strips.has(self, strip: StripNumber) -> Bool { ((@bits >> strip) & 1) == 1 }
+
 // Brightness is measured from mid-gray, which leaves room on both sides of it.
 pub const mid_gray: i16 = 144
 
@@ -56,19 +61,27 @@ pub inline fn wave(phase: Phase) -> [Sign; lanes] {
   signs
 }
 
-pub simd fn Planes.draw(self, has_color: Bool, edit rgba: [u8]) {
+// A strip that's in `repeats` has to look just like the one before it, and is copied from that.
+pub simd fn Planes.draw(self, has_color: Bool, repeats: Strips, edit rgba: [u8]) {
   require rgba.size == picture.row_size
 
   simd512.enable()
-  if has_color {
-    for strip in 0..strips_per_row {
-      @paint(strip, edit rgba[strip * strip_bytes..(strip + 1) * strip_bytes])
-    }
-  } else {
-    for strip in 0..strips_per_row {
-      @paint_gray(strip, edit rgba[strip * strip_bytes..(strip + 1) * strip_bytes])
+  for strip in 0..strips_per_row {
+    (start, end) = (strip * strip_bytes, (strip + 1) * strip_bytes)
+    if strip > 0 and repeats.has(strip) {
+      copy_strip(rgba[start - strip_bytes..start], edit rgba[start..end])
+    } else if has_color {
+      @paint(strip, edit rgba[start..end])
+    } else {
+      @paint_gray(strip, edit rgba[start..end])
     }
   }
+}
+
+inline fn copy_strip(from: [u8], edit to: [u8]) {
+  require from.size == strip_bytes, to.size == strip_bytes
+
+  for at in 0..strip_bytes { to[at] = from[at] }
 }
 
 inline fn Planes.paint(self, strip: StripNumber, edit rgba: [u8]) {

@@ -8,12 +8,13 @@
 // block of eight, whose four planes fill one vector. A pixel costs one lookup and one addition,
 // under either filter, since a comb uses the sums that it already has for the row above.
 
+import masks
 import cpu/simd512
 import ./console { Frame, Row }
 import ./filters { Filter }
 import ./palette
 import ./picture
-import ./planes { Color, Luma, Planes, Sign, StripNumber, lanes, margin }
+import ./planes { Color, Luma, Planes, Sign, StripNumber, Strips, lanes, margin }
 import ./signal { Phase }
 
 const group_size = 4
@@ -50,7 +51,7 @@ pub simd fn draw(frame: Frame, filter: Filter, edit rgba: [u8]) {
 
   simd512.enable()
   var offsets: Offsets = [0; planes.size], colors: RowColors = [[0; planes.size]; 2]
-  var parts = Planes {}, has_color_above = false
+  var parts = Planes {}, has_color_above = false, repeats_above = Strips {}
   for y, row in frame.rows {
     for strip in 0..planes.strips_per_row {
       for x in 0..lanes {
@@ -59,21 +60,41 @@ pub simd fn draw(frame: Frame, filter: Filter, edit rgba: [u8]) {
     }
 
     table = tables[Int(row.is_flipped)]
+    repeats = find_repeats(row)
+    edit line = rgba[y * picture.row_size..(y + 1) * picture.row_size]
     if filter is :comb and row.has_burst and has_color_above {
-      separate(table, offsets, row.phase(), true, edit colors, edit parts)
+      separate(table, offsets, repeats, row.phase(), true, edit colors, edit parts)
+      parts.draw(true, Strips { bits: repeats.bits & repeats_above.bits }, edit line)
     } else {
-      separate(table, offsets, row.phase(), false, edit colors, edit parts)
+      separate(table, offsets, repeats, row.phase(), false, edit colors, edit parts)
+      parts.draw(row.has_burst, repeats, edit line)
     }
 
-    parts.draw(row.has_burst, edit rgba[y * picture.row_size..(y + 1) * picture.row_size])
-    has_color_above = row.has_burst
+    (has_color_above, repeats_above) = (row.has_burst, repeats)
   }
+}
+
+// How many console pixels to each side of a strip affect its picture.
+const reach = filters.reach / 2
+
+// Returns the strips that have the same pixels in reach as the one before, as in a flat area, a
+// dither or a run of one tile. Those that would be compared with a margin are left out.
+inline fn find_repeats(row: Row) -> Strips {
+  var repeats = Strips {}
+  for strip in 2..planes.strips_per_row - 1 {
+    start = strip * lanes - reach
+    changes = masks.bitmask_x64(x => row.pixels[start + x] != row.pixels[start + x - lanes])
+    if changes.trailing_zeros() >= lanes + 2 * reach { repeats.bits |= 1 << strip }
+  }
+
+  repeats
 }
 
 // Adds up a row's responses. `colors` has those of the row above, and is left with this row's.
 inline fn separate(
   table: Table,
   offsets: Offsets,
+  repeats: Strips,
   phase: Phase,
   is_comb: Bool,
   edit colors: RowColors,
@@ -91,8 +112,9 @@ inline fn separate(
     edit colors[1][margin - 1],
   )
 
+  var sums = [[i16(0); lanes]; 4]
   for strip in 0..planes.strips_per_row {
-    sums = add_strip(table, offsets, strip, edit left)
+    if not repeats.has(strip) { sums = add_strip(table, offsets, strip, edit left) }
     for x in 0..lanes {
       at = margin + strip * lanes + x
       (parts.first_luma[at], parts.u[at]) =

@@ -30,3 +30,11 @@ test "the black that pads a row gives nothing but its own luma" {
     }
   }
 }
+
+test "a dither repeats, apart from the strips that a dot reaches and the ones after them" {
+  var row = Row {}
+  for x in 0..console.width { row.pixels[x] = u8(x % 4) }
+  expect find_repeats(row).bits == 0b01_1111_1100
+  row.pixels[5 * lanes + 2] = 9
+  expect find_repeats(row).bits == 0b01_1000_1100
+}

@@ -50,6 +50,31 @@ test "every index alone, at each place in a group, under every kind of row" {
   expect watched(frame, filter) == shown(frame.encode(), filter)
 }
 
+// The tables' path copies a stretch that repeats, so these have stretches that nearly do.
+test "a dot at each place on a dither, with and without one above it" {
+  (filter, has_burst) = each<(Filter, Bool)>((:notch, false), (:notch, true), (:comb, true))
+  first = each(0, 80, 160, 240)
+  var frame = frame_of((x, y) => {
+    if x == first + y / 3 and y % 3 == 1 { white } else if x % 2 == 0 { 0x35 } else { 0x88 }
+  })
+
+  for y in 0..240 { frame.rows[y].has_burst = has_burst }
+  frame.alternate_wave()
+  expect watched(frame, filter) == shown(frame.encode(), filter)
+}
+
+test "rows of one tile, with a few pixels changed" (seed: u64, filter: Filter) {
+  var rng = random.new(seed), frame = random_frame(seed)
+  for y in 0..240 {
+    edit pixels = frame.rows[y].pixels
+    period = 1 << rng.below(7)
+    for x in period..320 { pixels[x] = pixels[x - period] }
+    for _ in 0..rng.below(4) { pixels[rng.below(320)] = u8(rng.below(256)) }
+  }
+
+  expect watched(frame, filter) == shown(frame.encode(), filter)
+}
+
 type Step = frame(u64) | part_of_frame(u16, u8) | silence(u16) | switch_to(Filter)
 type Steps = List<Step> where it.size <= 8
 
