@@ -1,5 +1,6 @@
 // The console, which turns rows of palette indexes into a signal.
 
+import cpu/simd512
 import ./palette
 import ./signal { Phase, samples_per_line }
 
@@ -73,14 +74,45 @@ internal type Line = [u8; samples_per_line]
 internal const blank_line: Line = line_with_pulse(signal.pulse_size)
 const long_pulse_line: Line = line_with_pulse(signal.long_pulse_size)
 
-// Each color's level at each quarter of the wave's cycle.
-const levels: [[u8; 4]; 256] = all_levels()
+// These are indexed by whether the row is flipped.
+const burst_lines = [plain_picture_line(Row {}), plain_picture_line(Row { is_flipped: true })]
 
 internal fn Row.phase(self) -> Phase {
   if @is_flipped { 2 } else { 0 }
 }
 
-internal fn picture_line(row: Row) -> Line {
+internal simd fn picture_line(row: Row) -> Line {
+  tested claim same as plain_picture_line
+
+  // Whatever is drawn, the line's only pulse is the one at its start.
+  tested claim every at in 0..samples_per_line {
+    (result[at] < signal.pulse_threshold) == (at < signal.pulse_size)
+  }
+
+  simd512.enable()
+  flip = u8(Int(row.is_flipped))
+  var line = if row.has_burst { burst_lines[flip] } else { blank_line }
+  for start in 0..width by 64 {
+    var first = [u8(0); 64], second = [u8(0); 64]
+    for x in 0..64 {
+      (first[x], second[x]) = palette.two_levels(row.pixels[start + x], u8(x % 2) != flip)
+    }
+
+    for half in 0..2 {
+      var levels = [u8(0); 64]
+      for k in 0..64 {
+        levels[k] = if k % 2 == 0 { first[32 * half + k / 2] } else { second[32 * half + k / 2] }
+      }
+
+      at = signal.picture_start + 2 * start + 64 * half
+      line[at..at + 64].copy_from(levels)
+    }
+  }
+
+  line
+}
+
+fn plain_picture_line(row: Row) -> Line {
   // Whatever is drawn, the line's only pulse is the one at its start.
   claim every at in 0..samples_per_line {
     (result[at] < signal.pulse_threshold) == (at < signal.pulse_size)
@@ -97,7 +129,8 @@ internal fn picture_line(row: Row) -> Line {
   for x, index in row.pixels {
     at = signal.picture_start + 2 * x
     quarter = (at + row.phase()) % 4
-    line[at..at + 2].copy_from(levels[index][quarter..quarter + 2])
+    line[at] = palette.level(index, quarter)
+    line[at + 1] = palette.level(index, quarter + 1)
   }
 
   line
@@ -109,13 +142,4 @@ fn line_with_pulse(size: Size) -> Line {
   var line = [signal.black_level; samples_per_line]
   line[..size].fill(signal.pulse_level)
   line
-}
-
-fn all_levels() -> [[u8; 4]; 256] {
-  var all = [[u8(0); 4]; 256]
-  for index in 0..256 {
-    for quarter in 0..4 { all[index][quarter] = palette.level(u8(index), quarter) }
-  }
-
-  all
 }

@@ -52,3 +52,7 @@ test "the wrong number of indexes is refused" {
   size = each(0, 320 * 240 - 1, 320 * 240 + 1)
   expect Frame.from_indexes(List.filled(size, u8(0))) fails WrongSize { .. }
 }
+
+test "any row gets the plain version's line" (row: Row) {
+  expect picture_line(row) == plain_picture_line(row)
+}

@@ -13,3 +13,10 @@ test "a color swings around its brightness" {
 test "no two indexes have the same color" {
   expect Set.of(colors.map(color => (color.y, color.u, color.v))).size == 256
 }
+
+test "the small tables have every color's levels" {
+  for index in u8(0)..=255 {
+    expect two_levels(index, false) == (level(index, 0), level(index, 1))
+    expect two_levels(index, true) == (level(index, 2), level(index, 3))
+  }
+}
