@@ -34,12 +34,23 @@ pub fn Frame.from_indexes(indexes: [u8]) -> Frame fails WrongSize {
   claim fails == (indexes.size != width * height)
 
   if indexes.size != width * height { fail WrongSize { size: indexes.size } }
-  var frame = Frame.new()
-  for y in 0..height {
-    frame.rows[y].pixels.copy_from(indexes[y * width..(y + 1) * width])
-  }
+  Frame { rows: rows_of(indexes) }
+}
 
-  frame
+// This writes each row once, where filling in a black frame would write it twice.
+simd fn rows_of(indexes: [u8]) -> List<Row> {
+  require indexes.size == width * height
+  claim result.size == height
+
+  simd512.enable()
+  List.filled_by(height, y => {
+    var row = Row {}
+    for start in 0..width by 64 {
+      for x in 0..64 { row.pixels[start + x] = indexes[y * width + start + x] }
+    }
+
+    row
+  })
 }
 
 // Flips every other row's color wave, as a broadcast does. That lets a comb filter tell upright

@@ -12,13 +12,15 @@ pub data ColorLine { window: Window, phase: Phase }
 
 // Takes the line's color to be the mean of its own and its partner's. That's a comb filter if the
 // partner is the line above, and a notch if it's the line itself.
-pub fn draw(line: ColorLine, partner: ColorLine, edit rgba: [u8]) {
+pub fn draw(line: ColorLine, partner: ColorLine, edit rgba: [u8], edit scratch: Scratch) {
   require rgba.size == picture.row_size
-  tested claim same as plain_draw
+  tested claim same as plain_draw except [scratch]
 
   // A console's phase is even, unless something has moved the line's pulse.
   if line.phase % 2 != 0 or partner.phase % 2 != 0 { return plain_draw(line, partner, edit rgba) }
-  draw_even(line, partner, edit rgba)
+  scratch.add_lines(line.window, partner.window, line.phase == partner.phase)
+  scratch.separate(line.phase)
+  scratch.parts.draw(true, Strips {}, edit rgba)
 }
 
 fn plain_draw(line: ColorLine, partner: ColorLine, edit rgba: [u8]) {
@@ -29,30 +31,20 @@ fn plain_draw(line: ColorLine, partner: ColorLine, edit rgba: [u8]) {
   filters.comb(line.window, line.phase, chroma, other).draw(edit rgba)
 }
 
-pub simd fn draw_gray(window: Window, edit rgba: [u8]) {
+pub fn draw_gray(window: Window, edit rgba: [u8], edit scratch: Scratch) {
   require rgba.size == picture.row_size
   tested claim picture.is_gray(rgba)
-  tested claim same as plain_draw_gray
+  tested claim same as plain_draw_gray except [scratch]
 
-  simd512.enable()
-  var parts = Planes {}
-  separate(window, 0, window, 0, edit parts)
-  parts.draw(false, Strips {}, edit rgba)
+  scratch.add_lines(window, window, true)
+  scratch.separate(0)
+  scratch.parts.draw(false, Strips {}, edit rgba)
 }
 
 fn plain_draw_gray(window: Window, edit rgba: [u8]) {
   require rgba.size == picture.row_size
 
   filters.gray(window).draw(edit rgba)
-}
-
-simd fn draw_even(line: ColorLine, partner: ColorLine, edit rgba: [u8]) {
-  require rgba.size == picture.row_size
-
-  simd512.enable()
-  var parts = Planes {}
-  separate(line.window, line.phase, partner.window, partner.phase, edit parts)
-  parts.draw(true, Strips {}, edit rgba)
 }
 
 // How many console pixels a window has, and where its first one goes in a plane.
@@ -62,42 +54,57 @@ const window_margin = margin - filters.reach / 2
 // Filtering the sum of two lines gives the sum of their colors.
 type Sum = i16 where 0 <= it <= 510
 
-// What a sample and its partner give to the luma at their own place.
+// What a sample and its partner give to the luma at their own place. That's 32 times the sample,
+// less 4 times their sum for the color wave.
 type Center = i16 where -5620 <= it <= 2540
 
-inline fn separate(
-  window: Window,
-  phase: Phase,
-  partner: Window,
-  partner_phase: Phase,
-  edit parts: Planes,
-) {
+// Room to work in, which saves clearing some for each line. Nothing in it outlasts a line.
+pub type Scratch {
+  sums: [[Sum; planes.size]; 2] = [[0; planes.size]; 2],
+  centers: [[Center; planes.size]; 2] = [[0; planes.size]; 2],
+  parts: Planes = Planes {},
+}
+
+pub fn Scratch.new() -> Scratch { Scratch {} }
+
+// Fills in the sums and the centers, in a pass of its own so that the next can read them from
+// memory.
+simd fn Scratch.add_lines(edit self, window: Window, partner: Window, is_same_phase: Bool) {
+  simd512.enable()
+
   // A partner whose wave is the other way up is turned over. The color's filter ignores the offset
   // that this leaves.
-  turn: u16 = if phase == partner_phase { 0 } else { 0xffff }
-  var sums: [[Sum; planes.size]; 2] = [[0; planes.size]; 2]
-  var centers: [[Center; planes.size]; 2] = [[0; planes.size]; 2]
-  for strip in 0..=planes.strips_per_row {
-    start = min(strip * lanes, window_pixels - lanes)
+  turn: u16 = if is_same_phase { 0 } else { 0xffff }
+
+  // The first and the last strip are moved inward, to cover the ends of the window.
+  for strip in 0..planes.strips_per_row + 2 {
+    start = (margin - window_margin + (strip - 1) * lanes).clamp(0, window_pixels - lanes)
     for x in 0..lanes {
       own = window.load_le16(2 * (start + x))
       other = partner.load_le16(2 * (start + x)) ^ turn
       at = window_margin + start + x
-      (sums[0][at], centers[0][at]) = mix(own & 0xff, other & 0xff)
-      (sums[1][at], centers[1][at]) = mix(own >> 8, other >> 8)
+      (@sums[0][at], @centers[0][at]) = mix(own & 0xff, other & 0xff)
+      (@sums[1][at], @centers[1][at]) = mix(own >> 8, other >> 8)
+    }
+  }
+}
+
+simd fn Scratch.separate(edit self, phase: Phase) {
+  simd512.enable()
+  wave = planes.wave(phase)
+  for strip in 0..planes.strips_per_row {
+    for x in 0..lanes {
+      at = margin + strip * lanes + x
+      (@parts.first_luma[at], @parts.u[at]) = split(@sums[0], @centers[0][at], at, wave[x])
+      (@parts.second_luma[at], @parts.v[at]) = split(@sums[1], @centers[1][at], at, wave[x])
     }
   }
 
-  // The strips start two pixels early, and the last one overlaps the one before.
-  wave = planes.wave(phase)
-  for strip in 0..=planes.strips_per_row {
-    start = margin - 2 + min(strip * lanes, console.width + 4 - lanes)
-    for x in 0..lanes {
-      at = start + x
-      (parts.first_luma[at], parts.u[at]) = split(sums[0], centers[0][at], at, wave[x])
-      (parts.second_luma[at], parts.v[at]) = split(sums[1], centers[1][at], at, wave[x])
-    }
-  }
+  // Painting needs one sample past each end of the picture.
+  (before, after) = (margin - 1, margin + console.width)
+  (@parts.second_luma[before], @parts.v[before]) =
+    split(@sums[1], @centers[1][before], before, wave[1])
+  (@parts.first_luma[after], @parts.u[after]) = split(@sums[0], @centers[0][after], after, wave[0])
 }
 
 inline fn mix(own: u16, other: u16) -> (Sum, Center) {

@@ -5,6 +5,7 @@
 // of a scan cuts it short, and one at any other time is ignored. So a set that's out of step drifts
 // until the pulses come near enough, and from then on it stays locked.
 
+import masks
 import ./signal { Phase }
 
 // The set's own pace, and the soonest that a pulse may cut it short, which is after the picture.
@@ -47,7 +48,7 @@ pub fn Beam.locked_at_last_line() -> Beam {
 pub fn Beam.is_locked(self) -> Bool { @is_at_pulse and @has_frame_lock }
 
 // Scans the line that starts at the first sample.
-pub fn Beam.scan(edit self, samples: [u8]) -> Scan {
+pub simd fn Beam.scan(edit self, samples: [u8]) -> Scan {
   require samples.size >= lookahead
 
   // No signal can stall the beam, or make it skip part of the picture.
@@ -89,31 +90,35 @@ spec fn has_no_burst(samples: [u8]) -> Bool {
   }
 }
 
-fn find_next_pulse(samples: [u8]) -> Size? {
+inline fn find_next_pulse(samples: [u8]) -> Size? {
   require samples.size >= lookahead
 
-  for at in min_line_size..=own_line_size {
+  // Nothing before the first low sample can start a pulse.
+  start = lookahead - 64
+  lows = masks.bitmask_x64(k => samples[start + k] < signal.pulse_threshold)
+  for at in max(start + lows.trailing_zeros(), min_line_size)..=own_line_size {
     if samples[at - 1] >= signal.pulse_threshold and is_low(samples, at) { return at }
   }
 
   none
 }
 
-fn is_low(samples: [u8], at: Size) -> Bool {
+inline fn is_low(samples: [u8], at: Size) -> Bool {
   require at + min_pulse_size <= samples.size
 
-  samples[at..at + min_pulse_size].all(level => level < signal.pulse_threshold)
+  masks.bitmask_x16(k => samples[at + k] >= signal.pulse_threshold) == 0
 }
 
 // Returns the phase that best matches the line's burst, or none if the burst has less than half of
 // its usual strength. The set shares the console's clock, so a phase is a whole number of samples.
-fn find_burst(samples: [u8]) -> Phase? {
+inline fn find_burst(samples: [u8]) -> Phase? {
   require samples.size >= lookahead
 
-  var along_cosine = 0, along_sine = 0
-  for at in signal.burst_start..signal.burst_start + signal.burst_size by 4 {
-    along_cosine += Int(samples[at]) - samples[at + 2]
-    along_sine += Int(samples[at + 1]) - samples[at + 3]
+  var along_cosine = i32(0), along_sine = i32(0)
+  for cycle in 0..signal.burst_size / 4 {
+    at = signal.burst_start + 4 * cycle
+    along_cosine += i32(samples[at]) - i32(samples[at + 2])
+    along_sine += i32(samples[at + 1]) - i32(samples[at + 3])
   }
 
   full_strength = signal.burst_amplitude * signal.burst_size / 2

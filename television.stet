@@ -2,7 +2,7 @@
 
 import ./console { Frame }
 import ./filters { Filter }
-import ./lines { ColorLine }
+import ./lines { ColorLine, Scratch }
 import ./picture { Picture }
 import ./responses
 import ./signal { Phase }
@@ -58,24 +58,53 @@ fn Television.is_in_step(self) -> Bool {
 // Filters the next part of a signal onto the screen, sample by sample. The part may be of any size,
 // and may start and end anywhere.
 pub fn Television.receive(edit self, samples: [u8]) {
-  var rest = samples
-  while @pending.size + rest.size >= sync.lookahead {
-    decreases @pending.size + rest.size
+  if @pending.size + samples.size < sync.lookahead { return @pending.extend(samples) }
 
-    needed = sync.lookahead - @pending.size
-    @pending.extend(rest[..needed])
-    rest = rest[needed..]
+  // Only a line that began in an earlier part has to be copied.
+  var scratch = Scratch.new(), rest = samples
+  while not @pending.is_empty() and @pending.size + rest.size >= sync.lookahead {
+    decreases @pending.size
 
-    scan = @beam.scan(@pending)
-    if scan.row is some(row) { @draw_pending(row, scan.burst) } else { @above = none }
-    @pending.remove_range(0, scan.size)
+    held = @pending.size
+    var joined = [u8(0); sync.lookahead]
+    joined[..held].copy_from(@pending)
+    joined[held..].copy_from(rest[..sync.lookahead - held])
+    size = @scan_line(joined, edit scratch)
+    @pending.remove_range(0, min(size, held))
+    rest = rest[max(size - held, 0)..]
+  }
+
+  while rest.size >= sync.lookahead {
+    decreases rest.size
+
+    rest = rest[@scan_line(rest, edit scratch)..]
   }
 
   @pending.extend(rest)
 }
 
-fn Television.draw_pending(edit self, row: sync.RowNumber, burst: Phase?) {
-  require @pending.size == sync.lookahead
+// Scans the line that starts at the first sample, and returns its size.
+fn Television.scan_line(edit self, samples: [u8], edit scratch: Scratch) -> Size {
+  require samples.size >= sync.lookahead
+
+  scan = @beam.scan(samples)
+  if scan.row is some(row) {
+    @draw_line(samples, row, scan.burst, edit scratch)
+  } else {
+    @above = none
+  }
+
+  scan.size
+}
+
+fn Television.draw_line(
+  edit self,
+  samples: [u8],
+  row: sync.RowNumber,
+  burst: Phase?,
+  edit scratch: Scratch,
+) {
+  require samples.size >= sync.lookahead
 
   // A line with no color reference is shown in gray.
   tested claim if burst is none {
@@ -83,19 +112,19 @@ fn Television.draw_pending(edit self, row: sync.RowNumber, burst: Phase?) {
   }
 
   var window = [u8(0); filters.window_size]
-  window.copy_from(@pending[filters.window_start..filters.window_start + filters.window_size])
+  window.copy_from(samples[filters.window_start..filters.window_start + filters.window_size])
   if burst is some(phase) {
     // With no color above it, a comb has nothing to compare, and works as a notch.
     line = ColorLine { window, phase }
     if @filter is :comb and @above is some(above) {
-      @picture.draw_row(row, (edit rgba) => lines.draw(line, above, edit rgba))
+      @picture.draw_row(row, (edit rgba) => lines.draw(line, above, edit rgba, edit scratch))
     } else {
-      @picture.draw_row(row, (edit rgba) => lines.draw(line, line, edit rgba))
+      @picture.draw_row(row, (edit rgba) => lines.draw(line, line, edit rgba, edit scratch))
     }
 
     @above = line
   } else {
-    @picture.draw_row(row, (edit rgba) => lines.draw_gray(window, edit rgba))
+    @picture.draw_row(row, (edit rgba) => lines.draw_gray(window, edit rgba, edit scratch))
     @above = none
   }
 

@@ -17,6 +17,18 @@ test "it makes no difference how a signal is cut up" (sizes: List<u16>, seed: u6
   expect pieces == whole
 }
 
+test "a signal can be cut anywhere near the end of a line" {
+  samples = random_frame(2).encode()[..24 * 912]
+  var whole = Television.new(:comb)
+  whole.receive(samples)
+  for cut in 21 * 912 - 3..21 * 912 + 24 {
+    var pieces = Television.new(:comb)
+    pieces.receive(samples[..cut])
+    pieces.receive(samples[cut..])
+    expect pieces == whole
+  }
+}
+
 test "a signal can come one sample at a time" {
   frame = random_frame(2)
   samples = frame.encode()[..25 * 912]
