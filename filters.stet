@@ -1,4 +1,5 @@
-// Separates a line's brightness from its color, sample by sample.
+// Separates a line's brightness from its color, sample by sample. These are the plain filters,
+// which work at any phase. lines.stet has faster ones for the usual phases.
 //
 // Multiplying the signal by the color wave, and smoothing that, gives the color. Putting the color
 // back on the wave, and taking that from the signal, leaves the brightness.
@@ -41,13 +42,9 @@ pub const fraction_bits = 6
 // The cosine, long enough to lay over a window at any phase.
 const wave: [i16; window_size + 6] = long_cosine()
 
-// Filters a line whose own color is `chroma`. A notch filter takes the color from that line alone.
-pub fn notch(window: Window, phase: Phase, chroma: Chroma) -> Light {
-  separate(window, phase, chroma, chroma, true)
-}
-
 // A comb filter takes the mean of this line's color and the one above. Real colors agree from line
-// to line. A false color that changes sign cancels, and its detail stays in the brightness.
+// to line. A false color that changes sign cancels, and its detail stays in the brightness. A notch
+// filter takes the color from one line alone, which is this with that line's color given twice.
 pub fn comb(window: Window, phase: Phase, chroma: Chroma, above: Chroma) -> Light {
   separate(window, phase, chroma, above, true)
 }
@@ -69,13 +66,14 @@ pub simd fn demodulate(window: Window, phase: Phase) -> Chroma {
     on_sine[at] = above_black(window[at]) * sine[at]
   }
 
-  var chroma = Chroma {}
+  // A loop that fills in a record isn't vectorized.
+  var u = [i16(0); width + 2], v = [i16(0); width + 2]
   for at in 0..width + 2 {
-    chroma.u[at] = smooth(on_cosine, at)
-    chroma.v[at] = smooth(on_sine, at)
+    u[at] = smooth(on_cosine, at)
+    v[at] = smooth(on_sine, at)
   }
 
-  chroma
+  Chroma { u, v }
 }
 
 // Takes the mean of `first` and `second` to be the line's color.
@@ -98,15 +96,15 @@ simd fn separate(
 
   // Softening cancels what's left at twice the wave's frequency, and brings white to 256.
   gain = i32(if has_color { 1 } else { 0 })
-  var light = Light {}
+  var red = [i32(0); width], green = [i32(0); width], blue = [i32(0); width]
   for x in 0..width {
     y = luma[x] + 2 * luma[x + 1] + luma[x + 2]
-    light.red[x] = y + gain * 5 * v[x + 1]
-    light.green[x] = y - gain * (2 * u[x + 1] + 3 * v[x + 1])
-    light.blue[x] = y + gain * 8 * u[x + 1]
+    red[x] = y + gain * 5 * v[x + 1]
+    green[x] = y - gain * (2 * u[x + 1] + 3 * v[x + 1])
+    blue[x] = y + gain * 8 * u[x + 1]
   }
 
-  light
+  Light { red, green, blue }
 }
 
 pub spec fn Light.is_gray(self) -> Bool {
