@@ -92,31 +92,39 @@ internal fn Row.phase(self) -> Phase {
   if @is_flipped { 2 } else { 0 }
 }
 
+// As many levels as fill a vector.
+type Levels = [palette.Level; 64]
+
 internal simd fn picture_line(row: Row) -> Line {
   tested claim same as plain_picture_line
 
   // Whatever is drawn, the line's only pulse is the one at its start.
-  tested claim every at in 0..samples_per_line {
+  claim every at in 0..samples_per_line {
     (result[at] < signal.pulse_threshold) == (at < signal.pulse_size)
   }
 
   simd512.enable()
   flip = u8(Int(row.is_flipped))
   var line = if row.has_burst { burst_lines[flip] } else { blank_line }
-  for start in 0..width by 64 {
-    var first = [u8(0); 64], second = [u8(0); 64]
+  for part in 0..width / 64 {
+    invariant every at in 0..samples_per_line {
+      (line[at] < signal.pulse_threshold) == (at < signal.pulse_size)
+    }
+
+    start = 64 * part
+    var first: Levels = [signal.black_level; 64], second: Levels = [signal.black_level; 64]
     for x in 0..64 {
       (first[x], second[x]) = palette.two_levels(row.pixels[start + x], u8(x % 2) != flip)
     }
 
     for half in 0..2 {
-      var levels = [u8(0); 64]
+      var levels: Levels = [signal.black_level; 64]
       for k in 0..64 {
         levels[k] = if k % 2 == 0 { first[32 * half + k / 2] } else { second[32 * half + k / 2] }
       }
 
       at = signal.picture_start + 2 * start + 64 * half
-      line[at..at + 64].copy_from(levels)
+      for k in 0..64 { line[at + k] = levels[k] }
     }
   }
 

@@ -33,7 +33,7 @@ fn plain_draw(line: ColorLine, partner: ColorLine, edit rgba: [u8]) {
 
 pub fn draw_gray(window: Window, edit rgba: [u8], edit scratch: Scratch) {
   require rgba.size == picture.row_size
-  tested claim picture.is_gray(rgba)
+  claim picture.is_gray(rgba)
   tested claim same as plain_draw_gray except [scratch]
 
   scratch.add_lines(window, window, true)

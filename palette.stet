@@ -43,8 +43,11 @@ const floors: [Floor; 16] = all_floors()
 const u_rises = (rises(0, color => color.u), rises(8, color => color.u))
 const v_rises = (rises(0, color => color.v), rises(8, color => color.v))
 
+// No color is ever as low as a timing pulse.
+pub type Level = u8 where it >= signal.pulse_threshold
+
 // Returns a pixel's two levels, in the first or the second half of the color wave's cycle.
-pub inline fn two_levels(index: u8, is_second_half: Bool) -> (u8, u8) {
+pub inline fn two_levels(index: u8, is_second_half: Bool) -> (Level, Level) {
   brightness = index & 15
   at = ((index >> 1) & 0x38) | min(brightness, 15 - brightness)
   u = if index < 128 { u_rises.0[at] } else { u_rises.1[at] }

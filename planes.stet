@@ -64,9 +64,13 @@ pub inline fn wave(phase: Phase) -> [Sign; lanes] {
 // A strip that's in `repeats` has to look just like the one before it, and is copied from that.
 pub simd fn Planes.draw(self, has_color: Bool, repeats: Strips, edit rgba: [u8]) {
   require rgba.size == picture.row_size
+  claim if not has_color { picture.is_gray(rgba) }
 
   simd512.enable()
   for strip in 0..strips_per_row {
+    invariant has_color
+      or every x in 0..2 * lanes * strip { rgba[4 * x] == rgba[4 * x + 1] == rgba[4 * x + 2] }
+
     (start, end) = (strip * strip_bytes, (strip + 1) * strip_bytes)
     if strip > 0 and repeats.has(strip) {
       copy_strip(rgba[start - strip_bytes..start], edit rgba[start..end])
@@ -80,6 +84,7 @@ pub simd fn Planes.draw(self, has_color: Bool, repeats: Strips, edit rgba: [u8])
 
 inline fn copy_strip(from: [u8], edit to: [u8]) {
   require from.size == strip_bytes, to.size == strip_bytes
+  claim to == from
 
   for at in 0..strip_bytes { to[at] = from[at] }
 }
@@ -109,6 +114,7 @@ inline fn Planes.paint(self, strip: StripNumber, edit rgba: [u8]) {
 
 inline fn Planes.paint_gray(self, strip: StripNumber, edit rgba: [u8]) {
   require rgba.size == strip_bytes
+  claim picture.is_gray(rgba)
 
   var light = [[i16(0); lanes]; 2]
   for x in 0..lanes {
@@ -150,9 +156,14 @@ inline fn to_channel(light: [[i16; lanes]; 2]) -> Channel {
 
 inline fn interleave(red: Channel, green: Channel, blue: Channel, edit rgba: [u8]) {
   require rgba.size == strip_bytes
+  claim if red == green and green == blue { picture.is_gray(rgba) }
 
   channels = [red, green, blue]
   for quarter in 0..4 {
+    invariant if red == green and green == blue {
+      every x in 0..16 * quarter { rgba[4 * x] == rgba[4 * x + 1] == rgba[4 * x + 2] }
+    }
+
     var bytes = [u8(0); 64]
     for at in 0..64 {
       from = at / 16 * 16 + 4 * quarter + at % 16 / 4

@@ -46,6 +46,7 @@ type Offset = u16 where it <= place_size - lanes
 type Offsets = [Offset; planes.size]
 type RowColors = [[HalfColor; planes.size]; 2]
 
+// Draws the whole picture.
 pub simd fn draw(frame: Frame, filter: Filter, edit rgba: [u8]) {
   require rgba.size == picture.row_size * picture.height
 
@@ -102,7 +103,8 @@ inline fn separate(
 ) {
   wave = planes.wave(phase)
 
-  // Only one group reaches the pixel that's just past each end of the row.
+  // Only one group reaches the pixel that's just past each end of the row. That's pixel 3 of the
+  // first group's block, and pixel 4 of the last's.
   var left = add_group(table, offsets, margin - 2)
   (parts.second_luma[margin - 1], parts.v[margin - 1]) = mix(
     left[block_size + 3],
@@ -112,6 +114,7 @@ inline fn separate(
     edit colors[1][margin - 1],
   )
 
+  // A strip that repeats has the sums of the one before it, and ends with the same group.
   var sums = [[i16(0); lanes]; 4]
   for strip in 0..planes.strips_per_row {
     if not repeats.has(strip) { sums = add_strip(table, offsets, strip, edit left) }
@@ -223,8 +226,8 @@ fn tabulate(phase: Phase) -> Table {
 
           luma = own - 2 * color * signal.cosine[(signal.picture_start + 2 * pixel + phase) % 4]
           at = place * place_size + index * lanes + half * block_size + pixel
-          table[at] = to_lane(luma, luma_shift)
-          table[at + 2 * block_size] = to_lane(color, color_shift)
+          table[at] = to_lane(luma * (1 << luma_shift))
+          table[at + 2 * block_size] = to_lane(color * (1 << color_shift))
         }
       }
     }
@@ -233,6 +236,6 @@ fn tabulate(phase: Phase) -> Table {
   table
 }
 
-fn to_lane(response: Int, shift: Int) -> i16 {
-  i16.of(response * (1 << shift)) else panic("one pixel's response fits in a lane")
+fn to_lane(scaled: Int) -> i16 {
+  i16.of(scaled) else panic("one pixel's response fits in a lane")
 }

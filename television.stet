@@ -107,7 +107,7 @@ fn Television.draw_line(
   require samples.size >= sync.lookahead
 
   // A line with no color reference is shown in gray.
-  tested claim if burst is none {
+  claim if burst is none {
     picture.is_gray(@picture.rgba[row * picture.row_size..(row + 1) * picture.row_size])
   }
 
