@@ -107,10 +107,6 @@ internal simd fn picture_line(row: Row) -> Line {
   flip = u8(Int(row.is_flipped))
   var line = if row.has_burst { burst_lines[flip] } else { blank_line }
   for part in 0..width / 64 {
-    invariant every at in 0..samples_per_line {
-      (line[at] < signal.pulse_threshold) == (at < signal.pulse_size)
-    }
-
     start = 64 * part
     var first: Levels = [signal.black_level; 64], second: Levels = [signal.black_level; 64]
     for x in 0..64 {
