@@ -60,24 +60,30 @@ A frame has 262 lines of 912 samples. Pulses are at level 0, black at 80 and whi
 - **Pixels.** Red, green and blue are twice `y + 1.25v`, `y - 0.5u - 0.75v` and `y + 2u`. It's all done in integers, and rounded once.
 
 ## Speed
-Sixty frames a second allows 16.7 ms for each. These are a frame's times on one core of a 2.1 GHz Xeon, for noise in all 256 colors. To measure your own, run `stet build bench/main.stet -o tmp/bench && tmp/bench`.
+Sixty frames a second allows 16.7 ms for each. These are a frame's times on one core of a shared 2.1 GHz Xeon with AVX-512, for noise in all 256 colors, through either filter. To measure your own, run `stet build bench/main.stet -o tmp/bench && tmp/bench`.
 
-| | Notch | Comb |
-|-|-|-|
-| `watch` | 0.12 ms | 0.22 ms |
-| `receive` | 0.9 ms | 0.9 ms |
+| | A frame takes |
+|-|-|
+| `watch` | 0.09 ms, and less where there are flat areas, dithers or runs of one tile |
+| `encode` | 0.02 ms |
+| `receive` | 0.07 ms |
+| `receive`, if every line's pulse is moved by an odd number of samples | 0.6 ms |
+| `receive`, one sample at a time | 2.2 ms |
+
+bench/game.stet plays ten minutes of a game, with some noise and breaks in the signal, and reads every picture back. That takes 3.4 s and 1.6 MB, or 5.2 s with only AVX2.
 
 ## What's proved
-- No frame or signal can make an index, a shift or a sum go wrong, short of overflowing the count of frames. The coordinates that you give `pixel`, and the arguments of `color_index`, are checked at run time.
+- No frame or signal can make an index, a shift or a sum go wrong, short of overflowing the count of frames. That leaves out the 16-bit sums of `watch`'s tables, which are allowed to wrap along the way, and are tested. The coordinates that you give `pixel`, and the arguments of `color_index`, are checked at run time.
 - The set finds no color reference on a line that's flat where its burst should be, or that no pulse started. A row that's drawn without a reference is gray. Passing the first result on to the drawing is only tested, and so are the gray rows of `watch`.
 - Whatever the signal, a scan takes 840 to 916 samples, and a frame isn't cut short before the bottom of the picture. While no sample is below 40, the beam keeps its own pace of 916 samples and 276 lines, and isn't locked.
 - Whatever a row holds, its line has no sample below 40 outside its own pulse.
 - A frame's signal always has the same size, and `from_indexes` refuses exactly the wrong sizes.
 
 ## What's only tested
-- `watch` gives the same pixels, and leaves the same set, as `receive`. That's compared on random frames, on every palette index alone, and after breaks in the signal. Another test works out the worst row for the tables' 16-bit sums, and shows that it fits.
+- `watch` gives the same pixels, and leaves the same set, as `receive`. That's compared on random frames, on every palette index alone, on rows that nearly repeat, and after breaks in the signal. Another test works out the worst row for the tables' 16-bit sums, and shows that it fits.
+- The vector code in `receive` and `encode` gives what the plain versions beside it do. That's compared on random lines and rows, at every phase, and on the widest swings.
 - `receive` agrees with a plain model of the section above, on a sample of each row's pixels, for clean, noisy and spliced signals and for static. It makes no difference how a signal is cut up.
 - The set locks on within 22 frames, wherever it joins a signal.
 - Flat areas keep their palette colors, stripes turn into false colors, and dithering melts.
 
-Speed is measured by the benchmark, and no test checks it.
+Speed is measured by the benchmarks, and no test checks it.
