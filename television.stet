@@ -39,7 +39,7 @@ pub fn Television.watch(edit self, frame: Frame) {
   if not @is_in_step() { return @plain_watch(frame) }
 
   @picture.draw((edit rgba) => responses.draw(frame, @filter, edit rgba))
-  @frames_scanned += 1
+  @count_frame()
   @beam = Beam.locked_at_last_line()
   @pending.clear()
   @pending.extend(console.blank_line)
@@ -86,6 +86,7 @@ pub fn Television.receive(edit self, samples: [u8]) {
 // Scans the line that starts at the first sample, and returns its size.
 fn Television.scan_line(edit self, samples: [u8], edit scratch: Scratch) -> Size {
   require samples.size >= sync.lookahead
+  claim 0 < result <= sync.own_line_size
 
   scan = @beam.scan(samples)
   if scan.row is some(row) {
@@ -128,5 +129,8 @@ fn Television.draw_line(
     @above = none
   }
 
-  if row == picture.height - 1 { @frames_scanned += 1 }
+  if row == picture.height - 1 { @count_frame() }
 }
+
+// At sixty a second, the count would take billions of years to reach its limit.
+fn Television.count_frame(edit self) { @frames_scanned = @frames_scanned.saturating_add(1) }
