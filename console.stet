@@ -62,10 +62,21 @@ pub fn Frame.alternate_wave(edit self, frame_number: Int = 0) {
 // Returns the frame's signal.
 pub fn Frame.encode(self) -> List<u8> {
   claim result.size == signal.samples_per_frame
+  claim every at in 0..result.size {
+    result[at] == @level_at(at / samples_per_line, at % samples_per_line)
+  }
+
+  // Whatever is drawn, each line's only pulse is the one at its start.
+  claim signal.has_clean_pulses(result)
 
   var samples = List<u8>()
   samples.reserve(signal.samples_per_frame)
   for line in 0..signal.lines_per_frame {
+    invariant samples.size == line * samples_per_line
+    invariant every at in 0..samples.size {
+      samples[at] == @level_at(at / samples_per_line, at % samples_per_line)
+    }
+
     samples.extend(
       if line < signal.long_pulse_lines {
         long_pulse_line
@@ -80,6 +91,17 @@ pub fn Frame.encode(self) -> List<u8> {
   samples
 }
 
+// The level at each sample of each line.
+internal spec fn Frame.level_at(self, line: Int, at: Int) -> u8 {
+  if @rows.get(line - signal.first_picture_line) is some(row) {
+    row.level_at(at)
+  } else if at < signal.pulse_size_of(line) {
+    signal.pulse_level
+  } else {
+    signal.black_level
+  }
+}
+
 internal type Line = [u8; samples_per_line]
 
 internal const blank_line: Line = line_with_pulse(signal.pulse_size)
@@ -92,11 +114,27 @@ internal fn Row.phase(self) -> Phase {
   if @is_flipped { 2 } else { 0 }
 }
 
+// The level at each sample of a row's line.
+internal spec fn Row.level_at(self, at: Int) -> u8 {
+  x = at - signal.picture_start
+  quarter = (at + @phase()) % 4
+  if at < signal.pulse_size {
+    signal.pulse_level
+  } else if @has_burst and signal.burst_start <= at < signal.burst_start + signal.burst_size {
+    u8(signal.black_level + signal.burst_amplitude * signal.cosine[quarter])
+  } else if 0 <= x < signal.picture_size {
+    palette.level(@pixels[x / 2], quarter)
+  } else {
+    signal.black_level
+  }
+}
+
 // As many levels as fill a vector.
 type Levels = [palette.Level; 64]
 
 internal simd fn picture_line(row: Row) -> Line {
-  tested claim same as plain_picture_line
+  claim same as plain_picture_line
+  claim every at in 0..samples_per_line { result[at] == row.level_at(at) }
 
   // Whatever is drawn, the line's only pulse is the one at its start.
   claim every at in 0..samples_per_line {
@@ -128,6 +166,8 @@ internal simd fn picture_line(row: Row) -> Line {
 }
 
 fn plain_picture_line(row: Row) -> Line {
+  claim every at in 0..samples_per_line { result[at] == row.level_at(at) }
+
   // Whatever is drawn, the line's only pulse is the one at its start.
   claim every at in 0..samples_per_line {
     (result[at] < signal.pulse_threshold) == (at < signal.pulse_size)

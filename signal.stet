@@ -34,6 +34,18 @@ pub const picture_lines = 240
 
 pub const samples_per_frame = samples_per_line * lines_per_frame
 
+pub spec fn pulse_size_of(line: Int) -> Int {
+  if line % lines_per_frame < long_pulse_lines { long_pulse_size } else { pulse_size }
+}
+
+// These are frames from their start, and a sample is low only in its line's pulse.
+pub spec fn has_clean_pulses(samples: [u8]) -> Bool {
+  every at in 0..samples.size {
+    (samples[at] < pulse_threshold)
+      == (at % samples_per_line < pulse_size_of(at / samples_per_line))
+  }
+}
+
 // How many quarters of a cycle the color wave has turned at the start of a line.
 pub type Phase = Int where 0 <= it < 4
 
