@@ -7,6 +7,7 @@
 // Nothing is rounded or clamped before `Light.draw`, so the light from a line is exactly the sum of
 // the light from each of its samples. The tables in responses.stet depend on that.
 
+import ./model { Drawing }
 import ./picture
 import ./signal { Phase }
 
@@ -19,6 +20,9 @@ pub const reach = 6
 pub const window_start = signal.picture_start - reach
 pub const window_size = width + 2 * reach
 pub type Window = [u8; window_size]
+
+// A line that has a burst.
+pub data ColorLine { window: Window, phase: Phase }
 
 // These add up to 32, and cancel both the color wave and its double. Only half of the samples carry
 // each of u and v, so those come out 16 times as large as they went in.
@@ -59,12 +63,17 @@ pub fn gray(window: Window) -> Light {
 }
 
 pub simd fn demodulate(window: Window, phase: Phase) -> Chroma {
+  claim result.is_of(ColorLine { window, phase })
+
   (cosine, sine) = waves(phase)
   var on_cosine = [i16(0); window_size], on_sine = [i16(0); window_size]
   for at in 0..window_size {
     on_cosine[at] = above_black(window[at]) * cosine[at]
     on_sine[at] = above_black(window[at]) * sine[at]
   }
+
+  prove every at in 0..window_size { on_cosine[at] == model.product(window, phase, at) }
+  prove every at in 0..window_size { on_sine[at] == model.product(window, phase + 3, at) }
 
   // A loop that fills in a record isn't vectorized.
   var u = [i16(0); width + 2], v = [i16(0); width + 2]
@@ -84,6 +93,13 @@ simd fn separate(
   second: Chroma,
   has_color: Bool,
 ) -> Light {
+  spec line = ColorLine { window, phase }
+  claim every partner: ColorLine {
+    if first.is_of(line) and second.is_of(partner) {
+      result.is_of(Drawing { line, partner, has_color })
+    }
+  }
+
   // The sum of two colors is 32 times too large, so the signal is scaled to match.
   (cosine, sine) = waves(phase)
   var u = [i32(0); width + 2], v = [i32(0); width + 2], luma = [i32(0); width + 2]
@@ -92,6 +108,17 @@ simd fn separate(
     u[x] = i32(first.u[x]) + i32(second.u[x])
     v[x] = i32(first.v[x]) + i32(second.v[x])
     luma[x] = 32 * i32(above_black(window[at])) - u[x] * i32(cosine[at]) - v[x] * i32(sine[at])
+  }
+
+  prove every partner: ColorLine {
+    drawing = Drawing { line, partner, has_color }
+    if first.is_of(line) and second.is_of(partner) {
+      every x in 0..width + 2 {
+        u[x] == drawing.u(x + reach - 1)
+          and v[x] == drawing.v(x + reach - 1)
+          and luma[x] == drawing.luma(x + reach - 1)
+      }
+    }
   }
 
   // Softening cancels what's left at twice the wave's frequency, and brings white to 256.
@@ -107,6 +134,21 @@ simd fn separate(
   Light { red, green, blue }
 }
 
+pub spec fn Chroma.is_of(self, line: ColorLine) -> Bool {
+  every x in 0..width + 2 {
+    @u[x] == model.color(line.window, line.phase, x + reach - 1)
+      and @v[x] == model.color(line.window, line.phase + 3, x + reach - 1)
+  }
+}
+
+pub spec fn Light.is_of(self, drawing: Drawing) -> Bool {
+  every x in 0..width {
+    @red[x] == drawing.light(x, 0)
+      and @green[x] == drawing.light(x, 1)
+      and @blue[x] == drawing.light(x, 2)
+  }
+}
+
 pub spec fn Light.is_gray(self) -> Bool {
   every x in 0..width { @red[x] == @green[x] == @blue[x] }
 }
@@ -114,6 +156,12 @@ pub spec fn Light.is_gray(self) -> Bool {
 pub simd fn Light.draw(self, edit rgba: [u8]) {
   require rgba.size == picture.row_size
   claim if @is_gray() { picture.is_gray(rgba) }
+  claim every x in 0..width {
+    rgba[4 * x] == model.to_byte(@red[x])
+      and rgba[4 * x + 1] == model.to_byte(@green[x])
+      and rgba[4 * x + 2] == model.to_byte(@blue[x])
+      and rgba[4 * x + 3] == picture.opaque
+  }
 
   for x in 0..width {
     rgba[4 * x] = to_byte(@red[x])
@@ -125,6 +173,8 @@ pub simd fn Light.draw(self, edit rgba: [u8]) {
 
 // Rounds to the nearest step. A screen can't show less than black or more than white.
 inline fn to_byte(light: i32) -> u8 {
+  claim result == model.to_byte(light)
+
   u8((((light >> (fraction_bits - 1)) + 1) >> 1).clamp(0, 255))
 }
 
@@ -132,6 +182,13 @@ inline fn above_black(level: u8) -> i16 { i16(level) - i16(signal.black_level) }
 
 inline fn smooth(products: [i16; window_size], start: Size) -> i16 {
   require start + color_weights.size <= window_size
+  claim result
+    == (products[start] + products[start + 10])
+      + 2 * (products[start + 1] + products[start + 9])
+      + 3 * (products[start + 2] + products[start + 8])
+      + 4 * (products[start + 3] + products[start + 7])
+      + 4 * (products[start + 4] + products[start + 6])
+      + 4 * products[start + 5]
 
   var sum = i16(0)
   for k in 0..color_weights.size { sum += color_weights[k] * products[start + k] }
@@ -140,6 +197,10 @@ inline fn smooth(products: [i16; window_size], start: Size) -> i16 {
 
 // Returns the cosine and the sine at each sample of a window.
 inline fn waves(phase: Phase) -> ([i16], [i16]) {
+  claim result.0.size == window_size and result.1.size == window_size
+  claim every at in 0..window_size { result.0[at] == model.on_wave(1, phase, at) }
+  claim every at in 0..window_size { result.1[at] == model.on_wave(1, phase + 3, at) }
+
   start = (window_start + phase) % 4
   (wave[start..start + window_size], wave[start + 3..start + 3 + window_size])
 }

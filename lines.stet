@@ -2,13 +2,11 @@
 
 import cpu/simd512
 import ./console
-import ./filters { Window }
+import ./filters { ColorLine, Window }
+import ./model { Drawing }
 import ./picture
 import ./planes { Color, Luma, Planes, Strips, lanes, margin }
 import ./signal { Phase }
-
-// A line that has a burst.
-pub data ColorLine { window: Window, phase: Phase }
 
 // Takes the line's color to be the mean of its own and its partner's. That's a comb filter if the
 // partner is the line above, and a notch if it's the line itself.
@@ -25,6 +23,7 @@ pub fn draw(line: ColorLine, partner: ColorLine, edit rgba: [u8], edit scratch: 
 
 fn plain_draw(line: ColorLine, partner: ColorLine, edit rgba: [u8]) {
   require rgba.size == picture.row_size
+  claim Drawing { line, partner, has_color: true }.is_in(rgba)
 
   chroma = filters.demodulate(line.window, line.phase)
   other = filters.demodulate(partner.window, partner.phase)
@@ -43,6 +42,7 @@ pub fn draw_gray(window: Window, edit rgba: [u8], edit scratch: Scratch) {
 
 fn plain_draw_gray(window: Window, edit rgba: [u8]) {
   require rgba.size == picture.row_size
+  claim model.gray(window).is_in(rgba)
 
   filters.gray(window).draw(edit rgba)
 }

@@ -1,8 +1,8 @@
 // The television, which scans a signal onto its screen.
 
 import ./console { Frame }
-import ./filters { Filter }
-import ./lines { ColorLine, Scratch }
+import ./filters { ColorLine, Filter }
+import ./lines { Scratch }
 import ./picture { Picture }
 import ./responses
 import ./signal { Phase }

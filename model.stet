@@ -1,0 +1,83 @@
+// The pixels that the filters make of a line, in exact arithmetic. Only claims use this. The plain
+// filters, the vector ones and the tables are each proved to draw these pixels.
+//
+// A position, `at`, is a sample's place in a line's window.
+
+import ./filters { ColorLine, Window }
+import ./picture
+import ./signal
+
+// A row takes the mean of its line's color and its partner's.
+pub data Drawing { line: ColorLine, partner: ColorLine, has_color: Bool }
+
+// A gray row is filtered by a notch, and its color is thrown away.
+pub spec fn gray(window: Window) -> Drawing {
+  line = ColorLine { window, phase: 0 }
+  Drawing { line, partner: line, has_color: false }
+}
+
+pub spec fn height(window: Window, at: Int) -> Int {
+  (window.get(at) else signal.black_level) - signal.black_level
+}
+
+// Multiplies a value by the cosine. The sine is the cosine at three phases later.
+pub spec fn on_wave(value: Int, phase: Int, at: Int) -> Int {
+  quarter = (filters.window_start + phase + at) % 4
+  if quarter == 0 { value } else if quarter == 2 { -value } else { 0 }
+}
+
+pub spec fn product(window: Window, phase: Int, at: Int) -> Int {
+  on_wave(height(window, at), phase, at)
+}
+
+// The part of a line's color that rides on one wave, in 16ths of a level.
+pub spec fn color(window: Window, phase: Int, at: Int) -> Int {
+  (product(window, phase, at - 5) + product(window, phase, at + 5))
+    + 2 * (product(window, phase, at - 4) + product(window, phase, at + 4))
+    + 3 * (product(window, phase, at - 3) + product(window, phase, at + 3))
+    + 4 * (product(window, phase, at - 2) + product(window, phase, at + 2))
+    + 4 * (product(window, phase, at - 1) + product(window, phase, at + 1))
+    + 4 * product(window, phase, at)
+}
+
+// These three are in 32nds of a level.
+pub spec fn Drawing.u(self, at: Int) -> Int {
+  opaque
+  color(@line.window, @line.phase, at) + color(@partner.window, @partner.phase, at)
+}
+
+pub spec fn Drawing.v(self, at: Int) -> Int {
+  opaque
+  color(@line.window, @line.phase + 3, at) + color(@partner.window, @partner.phase + 3, at)
+}
+
+pub spec fn Drawing.luma(self, at: Int) -> Int {
+  opaque
+  32 * height(@line.window, at)
+    - on_wave(@u(at), @line.phase, at)
+    - on_wave(@v(at), @line.phase + 3, at)
+}
+
+// The red, green or blue of pixel x, in 64ths of a byte's step.
+pub spec fn Drawing.light(self, x: Int, channel: Int) -> Int {
+  at = x + filters.reach
+  y = @luma(at - 1) + 2 * @luma(at) + @luma(at + 1)
+  if not @has_color { return y }
+  match channel {
+    0 => y + 5 * @v(at)
+    1 => y - 2 * @u(at) - 3 * @v(at)
+    else => y + 8 * @u(at)
+  }
+}
+
+pub spec fn Drawing.byte(self, x: Int, channel: Int) -> Int {
+  opaque
+  if channel == 3 { picture.opaque } else { to_byte(@light(x, channel)) }
+}
+
+pub spec fn to_byte(light: Int) -> Int { min(max(light + 32, 0) / 64, 255) }
+
+pub spec fn Drawing.is_in(self, rgba: [u8]) -> Bool {
+  rgba.size == picture.row_size
+    and every at in 0..picture.row_size { rgba[at] == @byte(at / 4, at % 4) }
+}
