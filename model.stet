@@ -32,6 +32,7 @@ pub spec fn product(window: Window, phase: Int, at: Int) -> Int {
 
 // The part of a line's color that rides on one wave, in 16ths of a level.
 pub spec fn color(window: Window, phase: Int, at: Int) -> Int {
+  opaque
   (product(window, phase, at - 5) + product(window, phase, at + 5))
     + 2 * (product(window, phase, at - 4) + product(window, phase, at + 4))
     + 3 * (product(window, phase, at - 3) + product(window, phase, at + 3))
@@ -62,11 +63,14 @@ pub spec fn Drawing.luma(self, at: Int) -> Int {
 pub spec fn Drawing.light(self, x: Int, channel: Int) -> Int {
   at = x + filters.reach
   y = @luma(at - 1) + 2 * @luma(at) + @luma(at + 1)
-  if not @has_color { return y }
+  if @has_color { y + tint(@u(at), @v(at), channel) } else { y }
+}
+
+pub spec fn tint(u: Int, v: Int, channel: Int) -> Int {
   match channel {
-    0 => y + 5 * @v(at)
-    1 => y - 2 * @u(at) - 3 * @v(at)
-    else => y + 8 * @u(at)
+    0 => 5 * v
+    1 => -2 * u - 3 * v
+    else => 8 * u
   }
 }
 
@@ -80,4 +84,27 @@ pub spec fn to_byte(light: Int) -> Int { min(max(light + 32, 0) / 64, 255) }
 pub spec fn Drawing.is_in(self, rgba: [u8]) -> Bool {
   rgba.size == picture.row_size
     and every at in 0..picture.row_size { rgba[at] == @byte(at / 4, at % 4) }
+}
+
+pub spec fn Drawing.has_even_phases(self) -> Bool {
+  @line.phase % 2 == 0 and @partner.phase % 2 == 0
+}
+
+// At a sample that doesn't carry a part of the color, that part is the mean of its neighbors'.
+pub proof fn color_between(drawing: Drawing, at: Int) {
+  require drawing.has_even_phases(), at >= 0
+  claim if at % 2 == 1 { 2 * drawing.u(at) == drawing.u(at - 1) + drawing.u(at + 1) }
+  claim if at % 2 == 0 { 2 * drawing.v(at) == drawing.v(at - 1) + drawing.v(at + 1) }
+
+  mean_of_neighbors(drawing.line.window, drawing.line.phase, at)
+  mean_of_neighbors(drawing.line.window, drawing.line.phase + 3, at)
+  mean_of_neighbors(drawing.partner.window, drawing.partner.phase, at)
+  mean_of_neighbors(drawing.partner.window, drawing.partner.phase + 3, at)
+}
+
+proof fn mean_of_neighbors(window: Window, phase: Int, at: Int) {
+  require phase >= 0, at >= 0
+  claim if (phase + at) % 2 == 1 {
+    2 * color(window, phase, at) == color(window, phase, at - 1) + color(window, phase, at + 1)
+  }
 }

@@ -7,6 +7,7 @@
 import cpu/simd512
 import ./console
 import ./filters
+import ./model { Drawing }
 import ./picture
 import ./signal { Phase }
 
@@ -45,6 +46,91 @@ pub data Planes {
   v: [Color; size] = [0; size],
 }
 
+// How much less a Luma is than the model's.
+pub const luma_offset = 32 * (Int(mid_gray) - Int(signal.black_level)) - Int(rounding)
+
+// Console pixel x's first sample is in the planes, as the model has it.
+pub spec fn Planes.has_first(self, drawing: Drawing, x: Int) -> Bool {
+  at = filters.reach + 2 * x
+  0 <= margin + x < size
+    and @first_luma[margin + x] + luma_offset == drawing.luma(at)
+    and 2 * @u[margin + x] == drawing.u(at)
+}
+
+pub spec fn Planes.has_second(self, drawing: Drawing, x: Int) -> Bool {
+  at = filters.reach + 2 * x + 1
+  0 <= margin + x < size
+    and @second_luma[margin + x] + luma_offset == drawing.luma(at)
+    and 2 * @v[margin + x] == drawing.v(at)
+}
+
+pub spec fn Planes.are_of(self, drawing: Drawing) -> Bool {
+  drawing.has_even_phases()
+    and every x in 0..console.width + 1 { @has_first(drawing, x) and @has_second(drawing, x - 1) }
+}
+
+// The light that painting gives to pixel x of the picture, as the model measures it.
+spec fn Planes.light(self, has_color: Bool, x: Int, channel: Int) -> Int {
+  require 0 <= x < picture.width
+
+  at = margin + x / 2
+  (y, u, v) = if x % 2 == 0 {
+    (@second_luma[at - 1] + 2 * @first_luma[at] + @second_luma[at], 2 * @u[at], @v[at - 1] + @v[at])
+  } else {
+    (@first_luma[at] + 2 * @second_luma[at] + @first_luma[at + 1], @u[at] + @u[at + 1], 2 * @v[at])
+  }
+
+  y + 4 * luma_offset + if has_color { model.tint(u, v, channel) } else { 0 }
+}
+
+pub spec fn Planes.byte(self, has_color: Bool, x: Int, channel: Int) -> Int {
+  opaque
+  if channel == 3 or not (0 <= x < picture.width) {
+    picture.opaque
+  } else {
+    model.to_byte(@light(has_color, x, channel))
+  }
+}
+
+// These are the bytes of the pixels from `start` on.
+pub spec fn Planes.are_in(self, has_color: Bool, start: Int, rgba: [u8]) -> Bool {
+  every at in 0..rgba.size { rgba[at] == @byte(has_color, start + at / 4, at % 4) }
+}
+
+// Each strip in `repeats` looks just like the one before it.
+pub spec fn Planes.repeat_at(self, has_color: Bool, repeats: Strips) -> Bool {
+  every x in 2 * lanes..picture.width {
+    if repeats.has(x / (2 * lanes)) {
+      every channel in 0..4 {
+        @byte(has_color, x, channel) == @byte(has_color, x - 2 * lanes, channel)
+      }
+    }
+  }
+}
+
+pub proof fn paints_the_model(parts: Planes, drawing: Drawing) {
+  require parts.are_of(drawing)
+  claim every x in 0..picture.width {
+    every channel in 0..4 {
+      parts.byte(drawing.has_color, x, channel) == drawing.byte(x, channel)
+    }
+  } by {
+    paints_a_pixel(parts, drawing, x, channel)
+  }
+}
+
+proof fn paints_a_pixel(parts: Planes, drawing: Drawing, x: Int, channel: Int) {
+  require parts.are_of(drawing), 0 <= x < picture.width
+  claim parts.byte(drawing.has_color, x, channel) == drawing.byte(x, channel)
+
+  model.color_between(drawing, filters.reach + x)
+  prove parts.has_first(drawing, x / 2) and parts.has_second(drawing, x / 2)
+  prove parts.has_first(drawing, x / 2 + 1) and parts.has_second(drawing, x / 2 - 1)
+  prove parts.light(drawing.has_color, x, channel) == drawing.light(x, channel) by {
+    cases x % 2 == 0
+  }
+}
+
 pub type Sign = i16 where -1 <= it <= 1
 
 // Returns the wave's value at each console pixel of a strip that starts at an even one.
@@ -65,11 +151,15 @@ pub inline fn wave(phase: Phase) -> [Sign; lanes] {
 pub simd fn Planes.draw(self, has_color: Bool, repeats: Strips, edit rgba: [u8]) {
   require rgba.size == picture.row_size
   claim if not has_color { picture.is_gray(rgba) }
+  claim if @repeat_at(has_color, repeats) { @are_in(has_color, 0, rgba) }
 
   simd512.enable()
   for strip in 0..strips_per_row {
     invariant has_color
       or every x in 0..2 * lanes * strip { rgba[4 * x] == rgba[4 * x + 1] == rgba[4 * x + 2] }
+    invariant if @repeat_at(has_color, repeats) {
+      every at in 0..strip * strip_bytes { rgba[at] == @byte(has_color, at / 4, at % 4) }
+    }
 
     (start, end) = (strip * strip_bytes, (strip + 1) * strip_bytes)
     if strip > 0 and repeats.has(strip) {
@@ -91,6 +181,7 @@ inline fn copy_strip(from: [u8], edit to: [u8]) {
 
 inline fn Planes.paint(self, strip: StripNumber, edit rgba: [u8]) {
   require rgba.size == strip_bytes
+  claim @are_in(true, 2 * lanes * strip, rgba)
 
   var red = [[i16(0); lanes]; 2], green = [[i16(0); lanes]; 2], blue = [[i16(0); lanes]; 2]
   for x in 0..lanes {
@@ -109,12 +200,25 @@ inline fn Planes.paint(self, strip: StripNumber, edit rgba: [u8]) {
     blue[1][x] = second.saturating_add(8 * u_between)
   }
 
+  prove every x in 0..2 * lanes {
+    to_step(red[x % 2][x / 2]) == @byte(true, 2 * lanes * strip + x, 0)
+  }
+
+  prove every x in 0..2 * lanes {
+    to_step(green[x % 2][x / 2]) == @byte(true, 2 * lanes * strip + x, 1)
+  }
+
+  prove every x in 0..2 * lanes {
+    to_step(blue[x % 2][x / 2]) == @byte(true, 2 * lanes * strip + x, 2)
+  }
+
   interleave(to_channel(red), to_channel(green), to_channel(blue), edit rgba)
 }
 
 inline fn Planes.paint_gray(self, strip: StripNumber, edit rgba: [u8]) {
   require rgba.size == strip_bytes
   claim picture.is_gray(rgba)
+  claim @are_in(false, 2 * lanes * strip, rgba)
 
   var light = [[i16(0); lanes]; 2]
   for x in 0..lanes {
@@ -138,8 +242,15 @@ inline fn Planes.softened(self, at: Size) -> (i16, i16) {
 // within each quarter of a vector: a quarter has four pixels from each quarter of the strip.
 type Channel = [u8; 2 * lanes]
 
+// Where a strip's pixel x is in a Channel.
+spec fn place_of(x: Int) -> Int { x % 16 / 4 * 16 + x / 16 * 4 + x % 4 }
+
+spec fn to_step(light: i16) -> Int { model.to_byte(light + 4 * luma_offset) }
+
 // Takes the light at the first and the second sample of each console pixel.
 inline fn to_channel(light: [[i16; lanes]; 2]) -> Channel {
+  claim every x in 0..2 * lanes { result[place_of(x)] == to_step(light[x % 2][x / 2]) }
+
   var steps = [i8(0); 2 * lanes], channel: Channel = [0; 2 * lanes]
   for at in 0..2 * lanes {
     steps[at] = i8((light[at / lanes][at % lanes] >> filters.fraction_bits).clamp(-128, 127))
@@ -157,6 +268,10 @@ inline fn to_channel(light: [[i16; lanes]; 2]) -> Channel {
 inline fn interleave(red: Channel, green: Channel, blue: Channel, edit rgba: [u8]) {
   require rgba.size == strip_bytes
   claim if red == green and green == blue { picture.is_gray(rgba) }
+  claim every at in 0..strip_bytes {
+    rgba[at]
+      == if at % 4 == 3 { picture.opaque } else { [red, green, blue][at % 4][place_of(at / 4)] }
+  }
 
   channels = [red, green, blue]
   for quarter in 0..4 {
