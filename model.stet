@@ -108,3 +108,38 @@ proof fn mean_of_neighbors(window: Window, phase: Int, at: Int) {
     2 * color(window, phase, at) == color(window, phase, at - 1) + color(window, phase, at + 1)
   }
 }
+
+// While the phase is even, every other sample of the color's filter counts, with these weights.
+pub spec fn ripple(window: Window, at: Int) -> Int {
+  2 * height(window, at)
+    - 2 * (height(window, at - 2) + height(window, at + 2))
+    + height(window, at - 4)
+    + height(window, at + 4)
+}
+
+// The two lines' ripples add up if their waves are the same way up.
+pub spec fn Drawing.ripples(self, at: Int) -> Int {
+  opaque
+  (own, other) = (ripple(@line.window, at), ripple(@partner.window, at))
+  if @line.phase == @partner.phase { own + other } else { own - other }
+}
+
+// The model at one of console pixel x's two samples, in terms of those ripples.
+pub proof fn parts_at(drawing: Drawing, x: Int, half: Int) {
+  spec at = filters.reach + 2 * x + half
+  spec both = drawing.ripples(at)
+
+  require drawing.has_even_phases(), x >= -1, 0 <= half < 2
+
+  claim drawing.luma(at) == 32 * height(drawing.line.window, at) - 2 * both
+  claim (if half == 0 { drawing.u(at) } else { drawing.v(at) })
+    == if (x % 2 == 0) == (drawing.line.phase == 0) { 2 * both } else { -2 * both }
+
+  color_is_ripple(drawing.line.window, drawing.line.phase + 3 * half, at)
+  color_is_ripple(drawing.partner.window, drawing.partner.phase + 3 * half, at)
+}
+
+proof fn color_is_ripple(window: Window, phase: Int, at: Int) {
+  require phase >= 0, at >= 0, (phase + at) % 2 == 0
+  claim color(window, phase, at) == on_wave(2 * ripple(window, at), phase, at)
+}

@@ -133,8 +133,14 @@ proof fn paints_a_pixel(parts: Planes, drawing: Drawing, x: Int, channel: Int) {
 
 pub type Sign = i16 where -1 <= it <= 1
 
+pub spec fn wave_at(phase: Phase, x: Int) -> Sign {
+  if (x % 2 == 0) == (phase != 2) { 1 } else { -1 }
+}
+
 // Returns the wave's value at each console pixel of a strip that starts at an even one.
 pub inline fn wave(phase: Phase) -> [Sign; lanes] {
+  claim every x in 0..lanes { result[x] == wave_at(phase, x) }
+
   var signs: [Sign; lanes] = [0; lanes]
   for x in 0..lanes {
     signs[x] = if x % 2 == 0 { 1 } else { -1 }
