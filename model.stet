@@ -3,7 +3,8 @@
 //
 // A position, `at`, is a sample's place in a line's window.
 
-import ./filters { ColorLine, Window }
+import ./console { Frame, Row }
+import ./filters { ColorLine, Filter, Window }
 import ./picture
 import ./signal
 
@@ -14,6 +15,20 @@ pub data Drawing { line: ColorLine, partner: ColorLine, has_color: Bool }
 pub spec fn gray(window: Window) -> Drawing {
   line = ColorLine { window, phase: 0 }
   Drawing { line, partner: line, has_color: false }
+}
+
+// The part of a console's line that the filters see.
+pub spec fn line_of(row: Row) -> ColorLine {
+  opaque
+
+  claim result.phase == row.phase()
+  claim every at in 0..filters.window_size {
+    result.window[at] == row.level_at(filters.window_start + at)
+  }
+
+  var window = [u8(0); filters.window_size]
+  for at in 0..filters.window_size { window[at] = row.level_at(filters.window_start + at) }
+  ColorLine { window, phase: row.phase() }
 }
 
 pub spec fn height(window: Window, at: Int) -> Int {

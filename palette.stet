@@ -9,6 +9,7 @@ pub type Hue = Int where 0 <= it < 16
 pub type Brightness = Int where 0 <= it < 16
 
 const white = 128
+const min_swing = 10
 const max_swing = 40
 
 // A color in the signal's units: its height above black, and the two parts of its color wave.
@@ -25,6 +26,9 @@ pub fn color_index(hue: Hue, brightness: Brightness) -> u8 { u8(hue * 16 + brigh
 pub fn level(index: u8, quarter: signal.Phase) -> u8 {
   // No color is ever as low as a timing pulse.
   claim result >= signal.pulse_threshold
+
+  // The strongest ones swing only a little past black and white, which the tables' sums rely on.
+  claim signal.black_level - min_swing <= result <= signal.black_level + white + min_swing
 
   color = colors[index]
   wave = color.u * signal.cosine[quarter] + color.v * signal.sine[quarter]
@@ -127,7 +131,7 @@ fn mix(hue: Hue, brightness: Brightness) -> Color {
   if hue == 0 { return Color { y, u: 0, v: 0 } }
 
   // Near black and white, a screen has no room for a strong color.
-  swing = F64(min(max_swing, 10 + 6 * min(brightness, 15 - brightness)))
+  swing = F64(min(max_swing, min_swing + 6 * min(brightness, 15 - brightness)))
   angle = tau * F64(hue - 1) / 15.0
   Color { y, u: nearest(swing * angle.cos()), v: nearest(swing * angle.sin()) }
 }

@@ -8,10 +8,13 @@
 // block of eight, whose four planes fill one vector. A pixel costs one lookup and one addition,
 // under either filter, since a comb uses the sums that it already has for the row above.
 
+part proofs/tables
+
 import masks
 import cpu/simd512
 import ./console { Frame, Row }
 import ./filters { Filter }
+import ./model
 import ./palette
 import ./picture
 import ./planes { Color, Luma, Planes, Sign, StripNumber, Strips, lanes, margin }
@@ -28,11 +31,12 @@ type Block = [i16; lanes]
 type Table = [i16; group_size * place_size]
 const place_size = 256 * lanes
 
-// These are indexed by whether the row is flipped.
-const tables = [tabulate(0), tabulate(2)]
+// These are indexed by whether the row is flipped. The build checks every entry.
+type Tables = [Table; 2] where is_table(it[0], 0) and is_table(it[1], 2)
+const tables: Tables = [tabulate(0), tabulate(2)]
 
-// A response is kept in the top bits of its lane. Part of a sum may wrap, but the whole never does.
-// The tests check that, for the worst row there can be.
+// A response is kept in the top bits of its lane. The additions wrap, which needs no guard, and
+// `sums_are_exact` shows that the whole sum always fits.
 const luma_shift = 3
 const color_shift = 5
 
