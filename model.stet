@@ -31,6 +31,30 @@ pub spec fn line_of(row: Row) -> ColorLine {
   ColorLine { window, phase: row.phase() }
 }
 
+// How a set that's in step with the console draws each row of a frame.
+pub spec fn drawing_of(frame: Frame, filter: Filter, y: Int) -> Drawing {
+  require 0 <= y < picture.height
+
+  row = frame.rows[y]
+  is_comb = filter is :comb and row.has_burst and y > 0 and frame.rows[y - 1].has_burst
+  partner = if is_comb { frame.rows[y - 1] } else { row }
+  Drawing { line: line_of(row), partner: line_of(partner), has_color: row.has_burst }
+}
+
+// The picture has this many of the frame's rows.
+pub spec fn has_rows(rgba: [u8], frame: Frame, filter: Filter, count: Int) -> Bool {
+  opaque
+  rgba.size == picture.height * picture.row_size
+    and 0 <= count <= picture.height
+    and every y in 0..count { drawing_of(frame, filter, y).is_in(row_of(rgba, y)) }
+}
+
+pub spec fn row_of(rgba: [u8], y: Int) -> [u8] {
+  require y >= 0, (y + 1) * picture.row_size <= rgba.size
+
+  rgba[y * picture.row_size..(y + 1) * picture.row_size]
+}
+
 pub spec fn height(window: Window, at: Int) -> Int {
   (window.get(at) else signal.black_level) - signal.black_level
 }
@@ -157,4 +181,58 @@ pub proof fn parts_at(drawing: Drawing, x: Int, half: Int) {
 proof fn color_is_ripple(window: Window, phase: Int, at: Int) {
   require phase >= 0, at >= 0, (phase + at) % 2 == 0
   claim color(window, phase, at) == on_wave(2 * ripple(window, at), phase, at)
+}
+
+pub proof fn adds_a_row(before: [u8], after: [u8], frame: Frame, filter: Filter, y: Int) {
+  require has_rows(before, frame, filter, y), y < picture.height, after.size == before.size
+  require every at in 0..y * picture.row_size { after[at] == before[at] }
+  require drawing_of(frame, filter, y).is_in(row_of(after, y))
+  claim has_rows(after, frame, filter, y + 1)
+
+  prove every above in 0..y { row_of(after, above) == row_of(before, above) }
+}
+
+// The samples that reach pixel x are the same as those this far to the left.
+pub spec fn samples_repeat(window: Window, x: Int, distance: Int) -> Bool {
+  x >= distance and every at in x..x + 2 * filters.reach + 1 {
+    height(window, at) == height(window, at - distance)
+  }
+}
+
+pub spec fn Drawing.repeats(self, x: Int, distance: Int) -> Bool {
+  every channel in 0..4 { @byte(x, channel) == @byte(x - distance, channel) }
+}
+
+pub proof fn same_samples_same_pixel(drawing: Drawing, x: Int, distance: Int) {
+  require distance >= 0, distance % 4 == 0
+  claim if samples_repeat(drawing.line.window, x, distance)
+      and samples_repeat(drawing.partner.window, x, distance) {
+    drawing.repeats(x, distance)
+  }
+
+  if not (samples_repeat(drawing.line.window, x, distance)
+      and samples_repeat(drawing.partner.window, x, distance)) {
+    return
+  }
+
+  prove every at in x + filters.reach - 1..x + filters.reach + 2 {
+    drawing.u(at) == drawing.u(at - distance)
+      and drawing.v(at) == drawing.v(at - distance)
+      and drawing.luma(at) == drawing.luma(at - distance)
+  } by {
+    same_color(drawing.line.window, drawing.line.phase, at, distance)
+    same_color(drawing.line.window, drawing.line.phase + 3, at, distance)
+    same_color(drawing.partner.window, drawing.partner.phase, at, distance)
+    same_color(drawing.partner.window, drawing.partner.phase + 3, at, distance)
+  }
+}
+
+proof fn same_color(window: Window, phase: Int, at: Int, distance: Int) {
+  require phase >= 0, at >= distance >= 0, distance % 4 == 0
+  require every near in at - 5..at + 6 { height(window, near) == height(window, near - distance) }
+  claim color(window, phase, at) == color(window, phase, at - distance)
+
+  prove every near in at - 5..at + 6 {
+    product(window, phase, near) == product(window, phase, near - distance)
+  }
 }

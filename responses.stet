@@ -8,13 +8,13 @@
 // block of eight, whose four planes fill one vector. A pixel costs one lookup and one addition,
 // under either filter, since a comb uses the sums that it already has for the row above.
 
-part proofs/tables
+part proofs/rows, proofs/sums, proofs/tables
 
 import masks
 import cpu/simd512
 import ./console { Frame, Row }
 import ./filters { Filter }
-import ./model
+import ./model { Drawing }
 import ./palette
 import ./picture
 import ./planes { Color, Luma, Planes, Sign, StripNumber, Strips, lanes, margin }
@@ -53,28 +53,59 @@ type RowColors = [[HalfColor; planes.size]; 2]
 // Draws the whole picture.
 pub simd fn draw(frame: Frame, filter: Filter, edit rgba: [u8]) {
   require rgba.size == picture.row_size * picture.height
+  claim model.has_rows(rgba, frame, filter, picture.height)
 
   simd512.enable()
   var offsets: Offsets = [0; planes.size], colors: RowColors = [[0; planes.size]; 2]
   var parts = Planes {}, has_color_above = false, repeats_above = Strips {}
   for y, row in frame.rows {
+    invariant model.has_rows(rgba, frame, filter, y)
+    invariant every at in 0..planes.size {
+      margin <= at < margin + console.width or offsets[at] == 0
+    }
+
+    invariant has_color_above == (y > 0 and frame.rows[y - 1].has_burst)
+    invariant if y > 0 {
+      are_colors(colors, frame.rows[y - 1]) and repeats_at(frame.rows[y - 1], repeats_above)
+    }
+
     for strip in 0..planes.strips_per_row {
       for x in 0..lanes {
         offsets[margin + strip * lanes + x] = u16(row.pixels[strip * lanes + x]) * lanes
       }
     }
 
+    prove are_offsets(offsets, row)
+    proof margins_are_black(row, offsets)
+    spec (above, before) = (colors, rgba)
+    spec partner = if y > 0 { frame.rows[y - 1] } else { row }
     table = tables[Int(row.is_flipped)]
     repeats = find_repeats(row)
     edit line = rgba[y * picture.row_size..(y + 1) * picture.row_size]
     if filter is :comb and row.has_burst and has_color_above {
       separate(table, offsets, repeats, row.phase(), true, edit colors, edit parts)
+      proof row_is_ready(
+        row,
+        partner,
+        offsets,
+        true,
+        above,
+        colors,
+        parts,
+        repeats,
+        repeats_above,
+        Strips { bits: repeats.bits & repeats_above.bits },
+      )
       parts.draw(true, Strips { bits: repeats.bits & repeats_above.bits }, edit line)
     } else {
       separate(table, offsets, repeats, row.phase(), false, edit colors, edit parts)
+      proof row_is_ready(row, row, offsets, false, above, colors, parts, repeats, repeats, repeats)
       parts.draw(row.has_burst, repeats, edit line)
     }
 
+    prove model.drawing_of(frame, filter, y)
+      .is_in(rgba[y * picture.row_size..(y + 1) * picture.row_size])
+    proof model.adds_a_row(before, rgba, frame, filter, y)
     (has_color_above, repeats_above) = (row.has_burst, repeats)
   }
 }
@@ -85,8 +116,12 @@ const reach = filters.reach / 2
 // Returns the strips that have the same pixels in reach as the one before, as in a flat area, a
 // dither or a run of one tile. Those that would be compared with a margin are left out.
 inline fn find_repeats(row: Row) -> Strips {
+  claim repeats_at(row, result)
+
   var repeats = Strips {}
   for strip in 2..planes.strips_per_row - 1 {
+    invariant repeats_at(row, repeats)
+
     start = strip * lanes - reach
     changes = masks.bitmask_x64(x => row.pixels[start + x] != row.pixels[start + x - lanes])
     if changes.trailing_zeros() >= lanes + 2 * reach { repeats.bits |= 1 << strip }
@@ -105,6 +140,11 @@ inline fn separate(
   edit colors: RowColors,
   edit parts: Planes,
 ) {
+  spec work = Work { table, offsets, phase, is_comb, above: old colors }
+  proved require offsets_repeat_at(offsets, repeats), has_black_margins(table, offsets)
+  claim work.is_mixed(colors, parts, 0, margin, margin + console.width + 1)
+  claim work.is_mixed(colors, parts, 1, margin - 1, margin + console.width)
+
   wave = planes.wave(phase)
 
   // Only one group reaches the pixel that's just past each end of the row. That's pixel 3 of the
@@ -121,8 +161,20 @@ inline fn separate(
   // A strip that repeats has the sums of the one before it, and ends with the same group.
   var sums = [[i16(0); lanes]; 4]
   for strip in 0..planes.strips_per_row {
+    invariant is_group(left, table, offsets, margin + strip * lanes - 2)
+    invariant strip == 0 or is_strip(sums, table, offsets, strip - 1)
+    invariant work.is_mixed(colors, parts, 0, margin, margin + strip * lanes)
+    invariant work.is_mixed(colors, parts, 1, margin - 1, margin + strip * lanes)
+    invariant work.is_waiting(colors, margin + strip * lanes)
+
+    proof if repeats.has(strip) { sums_repeat(table, offsets, strip, sums, left) }
     if not repeats.has(strip) { sums = add_strip(table, offsets, strip, edit left) }
+    prove is_strip(sums, table, offsets, strip)
     for x in 0..lanes {
+      invariant work.is_mixed(colors, parts, 0, margin, margin + strip * lanes + x)
+      invariant work.is_mixed(colors, parts, 1, margin - 1, margin + strip * lanes + x)
+      invariant work.is_waiting(colors, margin + strip * lanes + x)
+
       at = margin + strip * lanes + x
       (parts.first_luma[at], parts.u[at]) =
         mix(sums[0][x], sums[2][x], wave[x], is_comb, edit colors[0][at])
@@ -158,8 +210,17 @@ inline fn add_strip(
   strip: StripNumber,
   edit left: Block,
 ) -> [[i16; lanes]; 4] {
+  proved require is_group(left, table, offsets, margin + strip * lanes - 2)
+  claim is_group(left, table, offsets, margin + (strip + 1) * lanes - 2)
+  claim is_strip(result, table, offsets, strip)
+
   var blocks = [[i16(0); lanes]; 4]
   for block in 0..4 {
+    invariant is_group(left, table, offsets, margin + strip * lanes + block * block_size - 2)
+    invariant every done in 0..block {
+      is_block(blocks[done], table, offsets, margin + strip * lanes + done * block_size)
+    }
+
     start = margin + strip * lanes + block * block_size
     middle = add_group(table, offsets, start + 2)
     right = add_group(table, offsets, start + 6)
@@ -168,6 +229,7 @@ inline fn add_strip(
       blocks[block][lane] = middle[lane] +% sides
     }
 
+    prove is_block(blocks[block], table, offsets, start)
     left = right
   }
 
@@ -177,6 +239,8 @@ inline fn add_strip(
 // Returns the block that's centered on the four pixels from `start`.
 inline fn add_group(table: Table, offsets: Offsets, start: Size) -> Block {
   require start + group_size <= planes.size
+  proved require start % group_size == 2
+  claim is_group(result, table, offsets, start)
 
   var sums: Block = [0; lanes]
   for place in 0..group_size {
@@ -190,6 +254,12 @@ inline fn add_group(table: Table, offsets: Offsets, start: Size) -> Block {
 // Of the 16 runs of eight lanes, puts the even ones first and the odd ones after them. Doing that
 // twice turns four blocks into four planes.
 inline fn deal(rows: [[i16; lanes]; 4]) -> [[i16; lanes]; 4] {
+  claim every row in 0..4 {
+    every lane in 0..lanes {
+      result[row][lane] == rows[row % 2 * 2 + lane / 16][lane / 8 % 2 * 16 + row / 2 * 8 + lane % 8]
+    }
+  }
+
   var dealt = [[i16(0); lanes]; 4]
   for row in 0..4 {
     for lane in 0..lanes {

@@ -1,0 +1,147 @@
+// Why the planes that come from the tables paint the model's pixels, and may copy a strip.
+
+part of responses
+
+proof fn margins_are_black(row: Row, offsets: Offsets) {
+  spec table = tables[Int(row.is_flipped)]
+
+  require are_offsets(offsets, row)
+
+  claim has_black_margins(table, offsets)
+
+  has_right_table(tables, row)
+  prove every at in 0..planes.size {
+    every lane in 0..lanes {
+      is_own = lane % block_size == (at + 2) % group_size + 2
+      margin <= at < margin + console.width or is_own or look_up(table, offsets, at, lane) == 0
+    }
+  } by {
+    finds_response(table, offsets, row, at, lane)
+  }
+}
+
+// These are a row's own colors, wherever a comb will need them.
+spec fn are_colors(colors: RowColors, row: Row) -> Bool {
+  every half in 0..2 {
+    every at in margin - half..margin + console.width + 1 - half {
+      colors[half][at] == color_sum(row, half, at)
+    }
+  }
+}
+
+proof fn row_is_ready(
+  row: Row,
+  partner: Row,
+  offsets: Offsets,
+  is_comb: Bool,
+  above: RowColors,
+  colors: RowColors,
+  parts: Planes,
+  repeats: Strips,
+  partner_repeats: Strips,
+  copies: Strips,
+) {
+  spec work = Work {
+    table: tables[Int(row.is_flipped)],
+    offsets,
+    phase: row.phase(),
+    is_comb,
+    above,
+  }
+
+  spec drawing = Drawing {
+    line: model.line_of(row),
+    partner: model.line_of(partner),
+    has_color: row.has_burst,
+  }
+
+  require are_offsets(offsets, row)
+  require if is_comb { are_colors(above, partner) } else { partner == row }
+  require work.is_mixed(colors, parts, 0, margin, margin + console.width + 1)
+  require work.is_mixed(colors, parts, 1, margin - 1, margin + console.width)
+  require repeats_at(row, repeats),
+    repeats_at(partner, partner_repeats),
+    copies.bits == repeats.bits & partner_repeats.bits
+
+  claim are_colors(colors, row)
+  claim parts.repeat_at(row.has_burst, copies)
+  claim every x in 0..picture.width {
+    every channel in 0..4 {
+      parts.byte(row.has_burst, x, channel) == drawing.byte(x, channel)
+    }
+  }
+
+  prove every half in 0..2 {
+    every at in margin - 1..margin + console.width + 1 {
+      lane_total(work.table, offsets, half, at) >> luma_shift == luma_sum(row, half, at)
+        and lane_total(work.table, offsets, 2 + half, at) >> color_shift == color_sum(row, half, at)
+    }
+  } by {
+    shifted_sums(row, offsets, half, at)
+  }
+
+  prove every x in 0..console.width + 1 { parts.has_first(drawing, x) } by {
+    mixes(row, partner, x, 0)
+  }
+
+  prove every x in 0..console.width + 1 { parts.has_second(drawing, x - 1) } by {
+    mixes(row, partner, x - 1, 1)
+  }
+
+  planes.paints_the_model(parts, drawing)
+  prove every x in 2 * lanes..picture.width {
+    if copies.has(x / (2 * lanes)) { drawing.repeats(x, 2 * lanes) }
+  } by {
+    both_have(repeats, partner_repeats, copies, x / (2 * lanes))
+    line_repeats(row, repeats, x)
+    line_repeats(partner, partner_repeats, x)
+    model.same_samples_same_pixel(drawing, x, 2 * lanes)
+  }
+}
+
+proof fn both_have(a: Strips, b: Strips, both: Strips, strip: StripNumber) {
+  require both.bits == a.bits & b.bits
+  claim both.has(strip) == (a.has(strip) and b.has(strip))
+}
+
+proof fn shifted_sums(row: Row, offsets: Offsets, half: Int, at: Int) {
+  spec table = tables[Int(row.is_flipped)]
+
+  require are_offsets(offsets, row), 0 <= half < 2, margin - 1 <= at <= margin + console.width
+
+  claim lane_total(table, offsets, half, at) >> luma_shift == luma_sum(row, half, at)
+  claim lane_total(table, offsets, 2 + half, at) >> color_shift == color_sum(row, half, at)
+
+  sums_are_exact(row, offsets, half, at)
+  sums_are_exact(row, offsets, 2 + half, at)
+}
+
+// Mixing a row's sums with its partner's color gives the model's brightness and color.
+proof fn mixes(row: Row, partner: Row, x: Int, half: Int) {
+  spec drawing = Drawing {
+    line: model.line_of(row),
+    partner: model.line_of(partner),
+    has_color: row.has_burst,
+  }
+
+  spec (at, sample) = (margin + x, filters.reach + 2 * x + half)
+  spec other = color_sum(partner, half, at)
+
+  require x >= -1, 0 <= half < 2
+
+  claim drawing.luma(sample)
+    == luma_sum(row, half, at)
+      + planes.luma_offset
+      - 2 * if planes.wave_at(row.phase(), at) == 1 { other } else { -other }
+  claim (if half == 0 { drawing.u(sample) } else { drawing.v(sample) })
+    == 2 * (color_sum(row, half, at) + other)
+
+  model.parts_at(drawing, x, half)
+}
+
+proof fn line_repeats(row: Row, repeats: Strips, x: Int) {
+  require repeats_at(row, repeats), 0 <= x < picture.width
+  claim if repeats.has(x / (2 * lanes)) {
+    model.samples_repeat(model.line_of(row).window, x, 2 * lanes)
+  }
+}
