@@ -7,6 +7,7 @@
 
 import masks
 import ./signal { Phase }
+import ./timing
 
 // The set's own pace, and the soonest that a pulse may cut it short, which is after the picture.
 pub const own_line_size = 916
@@ -47,9 +48,18 @@ pub fn Beam.locked_at_last_line() -> Beam {
 // Returns whether pulses started both the current frame and the next line.
 pub fn Beam.is_locked(self) -> Bool { @is_at_pulse and @has_frame_lock }
 
+pub spec fn Beam.state(self) -> timing.Beam {
+  timing.Beam { lines: @lines_scanned, is_at_pulse: @is_at_pulse, has_frame_lock: @has_frame_lock }
+}
+
 // Scans the line that starts at the first sample.
 pub simd fn Beam.scan(edit self, samples: [u8]) -> Scan {
+  spec line = samples[..lookahead]
   require samples.size >= lookahead
+  claim @state() == (old self).state().after(line)
+  claim result.size == timing.line_size(line)
+  claim result.row == RowNumber.of(@state().row())
+  claim result.burst == (old self).state().burst(line)
 
   // No signal can stall the beam, or make it skip part of the picture.
   claim signal.picture_start + signal.picture_size <= result.size <= own_line_size
@@ -63,8 +73,8 @@ pub simd fn Beam.scan(edit self, samples: [u8]) -> Scan {
       and not @is_locked()
   }
 
-  // No color is found on a line that's flat where its burst should be, or that no pulse started.
-  claim if not old @is_at_pulse or has_no_burst(samples) { result.burst is none }
+  // Color is found on just those lines that a pulse started, and whose burst is strong enough.
+  claim (result.burst is none) == (not old @is_at_pulse or timing.has_weak_burst(line))
 
   // The burst and the long pulse are found by their distance from the line's start. If that wasn't
   // a pulse, anything might be in their places.
@@ -84,19 +94,20 @@ pub simd fn Beam.scan(edit self, samples: [u8]) -> Scan {
   Scan { size: next_pulse else own_line_size, row, burst }
 }
 
-spec fn has_no_burst(samples: [u8]) -> Bool {
-  every at in signal.burst_start..signal.burst_start + signal.burst_size {
-    samples.get(at) == samples.get(signal.burst_start)
-  }
-}
-
 inline fn find_next_pulse(samples: [u8]) -> Size? {
   require samples.size >= lookahead
+  claim result == timing.next_pulse(samples[..lookahead])
 
   // Nothing before the first low sample can start a pulse.
   start = lookahead - 64
   lows = masks.bitmask_x64(k => samples[start + k] < signal.pulse_threshold)
+  prove every at in start..start + lows.trailing_zeros() { samples[at] >= signal.pulse_threshold }
   for at in max(start + lows.trailing_zeros(), min_line_size)..=own_line_size {
+    invariant every before in min_line_size..at {
+      not timing.is_pulse(samples[..lookahead], before)
+    }
+
+    prove timing.is_pulse(samples[..lookahead], at) == timing.is_pulse(samples, at)
     if samples[at - 1] >= signal.pulse_threshold and is_low(samples, at) { return at }
   }
 
@@ -105,6 +116,7 @@ inline fn find_next_pulse(samples: [u8]) -> Size? {
 
 inline fn is_low(samples: [u8], at: Size) -> Bool {
   require at + min_pulse_size <= samples.size
+  claim result == timing.is_low(samples, at)
 
   masks.bitmask_x16(k => samples[at + k] >= signal.pulse_threshold) == 0
 }
@@ -113,9 +125,13 @@ inline fn is_low(samples: [u8], at: Size) -> Bool {
 // its usual strength. The set shares the console's clock, so a phase is a whole number of samples.
 inline fn find_burst(samples: [u8]) -> Phase? {
   require samples.size >= lookahead
+  claim result == timing.burst_phase(samples[..lookahead])
 
   var along_cosine = i32(0), along_sine = i32(0)
   for cycle in 0..signal.burst_size / 4 {
+    invariant along_cosine == timing.swing(samples[..lookahead], 0, cycle)
+    invariant along_sine == timing.swing(samples[..lookahead], 1, cycle)
+
     at = signal.burst_start + 4 * cycle
     along_cosine += i32(samples[at]) - i32(samples[at + 2])
     along_sine += i32(samples[at + 1]) - i32(samples[at + 3])
