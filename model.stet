@@ -115,6 +115,9 @@ pub spec fn tint(u: Int, v: Int, channel: Int) -> Int {
 
 pub spec fn Drawing.byte(self, x: Int, channel: Int) -> Int {
   opaque
+
+  claim 0 <= result <= 255
+
   if channel == 3 { picture.opaque } else { to_byte(@light(x, channel)) }
 }
 

@@ -5,8 +5,10 @@ import ./filters { ColorLine, Filter }
 import ./lines { Scratch }
 import ./picture { Picture }
 import ./responses
+import ./scanning { State }
 import ./signal { Phase }
 import ./sync { Beam }
+import ./timing
 
 pub type Television {
   // This can be changed at any time.
@@ -21,6 +23,18 @@ pub type Television {
   // The last line, if that was a row of the picture and had a burst.
   above: ColorLine? = none,
 } where pending.size <= sync.lookahead
+
+internal spec fn Television.state(self) -> State {
+  State {
+    filter: @filter,
+    rgba: @picture.rgba,
+    frames_scanned: @frames_scanned,
+    beam: @beam.state(),
+    above: @above,
+  }
+}
+
+internal spec fn Television.held(self) -> [u8] { @pending }
 
 // Returns a set with a black screen, which is in step with a console that starts at the same time.
 pub fn Television.new(filter: Filter = :notch) -> Television {
@@ -58,23 +72,35 @@ fn Television.is_in_step(self) -> Bool {
 // Filters the next part of a signal onto the screen, sample by sample. The part may be of any size,
 // and may start and end anywhere.
 pub fn Television.receive(edit self, samples: [u8]) {
+  spec all = old @pending + samples
+  spec end = (old self).state().after(all)
+  claim @state() == end and @pending == scanning.leftover(all)
+
   if @pending.size + samples.size < sync.lookahead { return @pending.extend(samples) }
 
   // Only a line that began in an earlier part has to be copied.
   var scratch = Scratch.new(), rest = samples
   while not @pending.is_empty() and @pending.size + rest.size >= sync.lookahead {
+    invariant @state().after(@pending + rest) == end
+    invariant scanning.leftover(@pending + rest) == scanning.leftover(all)
     decreases @pending.size
 
     held = @pending.size
     var joined = [u8(0); sync.lookahead]
     joined[..held].copy_from(@pending)
     joined[held..].copy_from(rest[..sync.lookahead - held])
+    spec (before, left) = (@state(), @pending + rest)
+    prove joined[..sync.lookahead] == left[..sync.lookahead]
     size = @scan_line(joined, edit scratch)
     @pending.remove_range(0, min(size, held))
     rest = rest[max(size - held, 0)..]
+    prove @pending + rest == left[size..]
   }
 
   while rest.size >= sync.lookahead {
+    invariant @pending.is_empty() or @pending.size + rest.size < sync.lookahead
+    invariant @state().after(@pending + rest) == end
+    invariant scanning.leftover(@pending + rest) == scanning.leftover(all)
     decreases rest.size
 
     rest = rest[@scan_line(rest, edit scratch)..]
@@ -87,6 +113,9 @@ pub fn Television.receive(edit self, samples: [u8]) {
 fn Television.scan_line(edit self, samples: [u8], edit scratch: Scratch) -> Size {
   require samples.size >= sync.lookahead
   claim 0 < result <= sync.own_line_size
+  claim result == timing.line_size(samples[..sync.lookahead])
+  claim @state() == (old self).state().after_line(samples[..sync.lookahead])
+  claim @pending == old @pending
 
   scan = @beam.scan(samples)
   if scan.row is some(row) {
@@ -107,6 +136,10 @@ fn Television.draw_line(
 ) {
   require samples.size >= sync.lookahead
 
+  spec drawing = (old self).state().drawing(scanning.window_of(samples[..sync.lookahead]), burst)
+  claim @picture.rgba == scanning.with_row(old @picture.rgba, row, drawing)
+  claim @above == if drawing.has_color { drawing.line } else { none }
+
   // A line with no color reference is shown in gray.
   claim if burst is none {
     picture.is_gray(@picture.rgba[row * picture.row_size..(row + 1) * picture.row_size])
@@ -114,6 +147,7 @@ fn Television.draw_line(
 
   var window = [u8(0); filters.window_size]
   window.copy_from(samples[filters.window_start..filters.window_start + filters.window_size])
+  prove window == scanning.window_of(samples[..sync.lookahead])
   if burst is some(phase) {
     // With no color above it, a comb has nothing to compare, and works as a notch.
     line = ColorLine { window, phase }

@@ -1,0 +1,111 @@
+// What a whole signal does to a set, a line at a time. Only claims use this.
+
+import ./filters { ColorLine, Filter, Window }
+import ./model { Drawing }
+import ./picture
+import ./signal { Phase }
+import ./sync { lookahead }
+import ./timing { Beam }
+
+// A television, apart from the samples that it's holding.
+pub spec data State {
+  filter: Filter,
+  rgba: List<u8>,
+  frames_scanned: Int,
+  beam: Beam,
+  above: ColorLine?,
+}
+
+// The state once every line that has arrived is scanned.
+pub spec fn State.after(self, samples: [u8]) -> State {
+  opaque
+
+  decreases samples.size
+
+  if samples.size < lookahead { return self }
+  line = samples[..lookahead]
+  @after_line(line).after(samples[timing.line_size(line)..])
+}
+
+// The samples that are then left over.
+pub spec fn leftover(samples: [u8]) -> [u8] {
+  opaque
+
+  decreases samples.size
+
+  if samples.size < lookahead { return samples }
+  leftover(samples[timing.line_size(samples[..lookahead])..])
+}
+
+pub spec fn State.after_line(self, line: [u8]) -> State {
+  opaque
+
+  claim result.filter == @filter and result.beam == @beam.after(line)
+
+  beam = @beam.after(line)
+  y = beam.row()
+  if not (0 <= y < picture.height) { return State { ..self, beam, above: none } }
+  drawing = @drawing(window_of(line), @beam.burst(line))
+  State {
+    filter: @filter,
+    rgba: with_row(@rgba, y, drawing),
+    frames_scanned: if y == picture.height - 1 {
+      counted(@frames_scanned, 1)
+    } else {
+      @frames_scanned
+    },
+    beam,
+    above: if drawing.has_color { drawing.line } else { none },
+  }
+}
+
+pub spec fn State.drawing(self, window: Window, burst: Phase?) -> Drawing {
+  phase = burst else return model.gray(window)
+  line = ColorLine { window, phase }
+  Drawing { line, partner: if @filter is :comb { @above else line } else { line }, has_color: true }
+}
+
+pub spec fn counted(frames: Int, more: Int) -> Int { min(frames + more, Int.max_value()) }
+
+pub spec fn window_of(line: [u8]) -> Window {
+  opaque
+
+  claim every at in 0..filters.window_size {
+    result[at] == (line.get(filters.window_start + at) else 0)
+  }
+
+  var window = [u8(0); filters.window_size]
+  for at in 0..filters.window_size { window[at] = line.get(filters.window_start + at) else 0 }
+  window
+}
+
+// The picture with one row drawn.
+pub spec fn with_row(rgba: [u8], y: Int, drawing: Drawing) -> List<u8> {
+  opaque
+
+  claim result.size == rgba.size
+  claim every at in 0..rgba.size {
+    x = at - y * picture.row_size
+    result[at] == if 0 <= x < picture.row_size { drawing.byte(x / 4, x % 4) } else { rgba[at] }
+  }
+
+  range_list(0, rgba.size).map(at => {
+    x = at - y * picture.row_size
+    if 0 <= x < picture.row_size { u8(drawing.byte(x / 4, x % 4)) } else { rgba[at] }
+  })
+}
+
+// It makes no difference where a signal is cut.
+pub proof fn pieces_join(state: State, first: [u8], second: [u8]) {
+  claim state.after(first).after(leftover(first) + second) == state.after(first + second)
+  claim leftover(leftover(first) + second) == leftover(first + second)
+  decreases first.size
+
+  if first.size >= lookahead {
+    spec line = first[..lookahead]
+    spec size = timing.line_size(line)
+    prove (first + second)[..lookahead] == line
+    prove (first + second)[size..] == first[size..] + second
+    pieces_join(state.after_line(line), first[size..], second)
+  }
+}
