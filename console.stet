@@ -62,9 +62,7 @@ pub fn Frame.alternate_wave(edit self, frame_number: Int = 0) {
 // Returns the frame's signal.
 pub fn Frame.encode(self) -> List<u8> {
   claim result.size == signal.samples_per_frame
-  claim every at in 0..result.size {
-    result[at] == @level_at(at / samples_per_line, at % samples_per_line)
-  }
+  claim result == @signal()
 
   // Whatever is drawn, each line's only pulse is the one at its start.
   claim signal.has_clean_pulses(result)
@@ -89,6 +87,20 @@ pub fn Frame.encode(self) -> List<u8> {
   }
 
   samples
+}
+
+internal spec fn Frame.signal(self) -> List<u8> {
+  opaque
+
+  claim result.size == signal.samples_per_frame
+  claim every at in 0..result.size {
+    result[at] == @level_at(at / samples_per_line, at % samples_per_line)
+  }
+
+  claim signal.has_clean_pulses(result)
+
+  range_list(0, signal.samples_per_frame)
+    .map(at => @level_at(at / samples_per_line, at % samples_per_line))
 }
 
 // The level at each sample of each line.

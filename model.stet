@@ -239,3 +239,33 @@ proof fn same_color(window: Window, phase: Int, at: Int, distance: Int) {
     product(window, phase, near) == product(window, phase, near - distance)
   }
 }
+
+// Turning the wave over turns the color over too, which leaves the same brightness.
+pub proof fn gray_ignores_phase(line: ColorLine) {
+  spec turned = Drawing { line, partner: line, has_color: false }
+
+  require line.phase % 2 == 0
+
+  claim every x in 0..picture.width {
+    every channel in 0..4 {
+      gray(line.window).byte(x, channel) == turned.byte(x, channel)
+    }
+  }
+
+  prove every at in filters.reach - 1..filters.reach + picture.width + 1 {
+    gray(line.window).luma(at) == turned.luma(at)
+  } by {
+    parts_at(turned, at / 2 - 3, at % 2)
+    parts_at(gray(line.window), at / 2 - 3, at % 2)
+  }
+}
+
+pub proof fn has_one_picture(a: [u8], b: [u8], frame: Frame, filter: Filter) {
+  require has_rows(a, frame, filter, picture.height), has_rows(b, frame, filter, picture.height)
+  claim a == b
+
+  prove every at in 0..picture.height * picture.row_size {
+    (y, x) = (at / picture.row_size, at % picture.row_size)
+    a[at] == row_of(a, y)[x] and b[at] == row_of(b, y)[x] and row_of(a, y)[x] == row_of(b, y)[x]
+  }
+}

@@ -1,5 +1,8 @@
 // What a whole signal does to a set, a line at a time. Only claims use this.
 
+part proofs/in_step
+
+import ./console { Frame, Row }
 import ./filters { ColorLine, Filter, Window }
 import ./model { Drawing }
 import ./picture
@@ -93,6 +96,13 @@ pub spec fn with_row(rgba: [u8], y: Int, drawing: Drawing) -> List<u8> {
     x = at - y * picture.row_size
     if 0 <= x < picture.row_size { u8(drawing.byte(x / 4, x % 4)) } else { rgba[at] }
   })
+}
+
+// The set is between two pictures, and a frame that came next would start one of its lines.
+pub spec fn State.is_ready(self, held: [u8]) -> Bool {
+  @beam.is_at_pulse
+    and 259 <= @beam.lines < 276
+    and (held.size == 0 or held == console.blank_line[..])
 }
 
 // It makes no difference where a signal is cut.

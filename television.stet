@@ -3,6 +3,7 @@
 import ./console { Frame }
 import ./filters { ColorLine, Filter }
 import ./lines { Scratch }
+import ./model
 import ./picture { Picture }
 import ./responses
 import ./scanning { State }
@@ -47,12 +48,17 @@ pub fn Television.is_locked(self) -> Bool { @beam.is_locked() }
 // Shows one frame from a console, with exactly the effect of `receive(frame.encode())`. While the
 // set is in step with the console, it takes the pixels from tables, and makes no signal.
 pub fn Television.watch(edit self, frame: Frame) {
-  tested claim same as Television.plain_watch
+  spec all = old @pending + frame.signal()
+  spec end = (old self).state().after(all)
+  claim same as Television.plain_watch
+  claim @state() == end and @pending == scanning.leftover(all)
 
   // Until then, its lines or its frames straddle the console's, which the tables don't cover.
   if not @is_in_step() { return @plain_watch(frame) }
 
+  proof scanning.follows_a_frame(@state(), @pending, frame)
   @picture.draw((edit rgba) => responses.draw(frame, @filter, edit rgba))
+  proof model.has_one_picture(@picture.rgba, end.rgba, frame, @filter)
   @count_frame()
   @beam = Beam.locked_at_last_line()
   @pending.clear()

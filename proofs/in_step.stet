@@ -1,0 +1,163 @@
+// Why a set that's in step with a console scans a frame just as the tables draw it.
+
+part of scanning
+
+// The samples from the start of a frame's line k.
+spec fn from_line(frame: Frame, k: Int) -> [u8] {
+  require 0 <= k < 262
+
+  frame.signal()[k * 912..]
+}
+
+// What the beam finds on a console's line. The last line isn't scanned until more has arrived.
+proof fn console_line(frame: Frame, k: Int) {
+  spec line = from_line(frame, k)[..lookahead]
+
+  require 0 <= k < 261
+
+  claim timing.next_pulse(line) == 912
+  claim timing.is_low(line, 160) == (k < 3)
+  claim every at in 0..912 { line[at] == frame.level_at(k, at) }
+
+  prove every at in 0..lookahead {
+    (line[at] < 40) == (at < signal.pulse_size_of(k) or at >= 912)
+  }
+
+  prove timing.is_pulse(line, 912)
+}
+
+proof fn console_burst(row: Row, line: [u8]) {
+  require line.size == lookahead, every at in 0..912 { line[at] == row.level_at(at) }
+  claim timing.burst_phase(line) == if row.has_burst { row.phase() } else { none }
+  claim window_of(line) == model.line_of(row).window
+
+  spec swing = if not row.has_burst { 0 } else if row.is_flipped { -64 } else { 64 }
+  prove every cycles in 0..17 {
+    timing.swing(line, 0, cycles) == swing * cycles and timing.swing(line, 1, cycles) == 0
+  }
+}
+
+// The set has scanned a frame's first k lines.
+spec fn State.has_followed(self, frame: Frame, k: Int) -> Bool {
+  y = k - 19
+  @beam == Beam { lines: k, is_at_pulse: true, has_frame_lock: true }
+    and model.has_rows(@rgba, frame, @filter, min(max(y, 0), 240))
+    and @above
+      == if 0 < y <= 240 and frame.rows[y - 1].has_burst {
+        model.line_of(frame.rows[y - 1])
+      } else {
+        none
+      }
+}
+
+proof fn follows_a_line(state: State, frame: Frame, k: Int) {
+  spec line = from_line(frame, k)[..lookahead]
+  spec next = state.after_line(line)
+
+  require 1 <= k < 261, state.has_followed(frame, k)
+
+  claim next.has_followed(frame, k + 1)
+  claim next.frames_scanned
+    == if k == 258 { counted(state.frames_scanned, 1) } else { state.frames_scanned }
+
+  console_line(frame, k)
+  if 19 <= k < 259 {
+    spec y = k - 19
+    spec drawing = state.drawing(window_of(line), state.beam.burst(line))
+    console_burst(frame.rows[y], line)
+    model.gray_ignores_phase(model.line_of(frame.rows[y]))
+    prove next.rgba == with_row(state.rgba, y, drawing)
+    prove state.rgba.size == picture.height * picture.row_size
+    prove drawing.is_in(model.row_of(next.rgba, y))
+    prove model.drawing_of(frame, state.filter, y).is_in(model.row_of(next.rgba, y)) by {
+      cases frame.rows[y].has_burst
+    }
+
+    model.adds_a_row(state.rgba, next.rgba, frame, state.filter, y)
+  }
+}
+
+proof fn follows_the_rest(state: State, frame: Frame, k: Int) {
+  spec end = state.after(from_line(frame, k))
+
+  require 1 <= k <= 261, state.has_followed(frame, k)
+
+  claim end.filter == state.filter and end.has_followed(frame, 261)
+  claim end.frames_scanned
+    == if k <= 258 { counted(state.frames_scanned, 1) } else { state.frames_scanned }
+
+  decreases 261 - k
+
+  if k < 261 {
+    spec line = from_line(frame, k)[..lookahead]
+    passes_a_line(state, frame, k)
+    follows_a_line(state, frame, k)
+    follows_the_rest(state.after_line(line), frame, k + 1)
+  }
+}
+
+proof fn passes_a_line(state: State, frame: Frame, k: Int) {
+  spec line = from_line(frame, k)[..lookahead]
+
+  require 0 <= k < 261
+
+  claim state.after(from_line(frame, k)) == state.after_line(line).after(from_line(frame, k + 1))
+  claim leftover(from_line(frame, k)) == leftover(from_line(frame, k + 1))
+
+  console_line(frame, k)
+  prove from_line(frame, k)[912..] == from_line(frame, k + 1)
+}
+
+proof fn leaves_the_last_line(state: State, frame: Frame, k: Int) {
+  require 0 <= k <= 261
+  claim leftover(from_line(frame, k)) == console.blank_line[..]
+  decreases 261 - k
+
+  if k < 261 {
+    passes_a_line(state, frame, k)
+    leaves_the_last_line(state, frame, k + 1)
+  }
+}
+
+// A set that holds the last line of one frame scans it as soon as the next frame comes.
+proof fn passes_the_held_line(state: State, frame: Frame) {
+  spec all = console.blank_line[..] + frame.signal()
+  spec line = all[..lookahead]
+  claim timing.next_pulse(line) == 912 and not timing.is_low(line, 160)
+  claim state.after(all) == state.after_line(line).after(frame.signal())
+  claim leftover(all) == leftover(frame.signal())
+
+  prove every at in 0..lookahead { (line[at] < 40) == (at < 64 or at >= 912) }
+  prove timing.is_pulse(line, 912)
+  prove timing.next_pulse(line) == 912
+  prove all[912..] == frame.signal()
+}
+
+// A beam that's at a pulse, and has finished its picture, takes the next frame from its start.
+pub proof fn follows_a_frame(state: State, held: [u8], frame: Frame) {
+  spec end = state.after(held + frame.signal())
+
+  require state.rgba.size == picture.height * picture.row_size, state.is_ready(held)
+
+  claim end.filter == state.filter and end.frames_scanned == counted(state.frames_scanned, 1)
+  claim end.beam == Beam { lines: 261, is_at_pulse: true, has_frame_lock: true }
+    and end.above is none
+  claim model.has_rows(end.rgba, frame, state.filter, picture.height)
+  claim leftover(held + frame.signal()) == console.blank_line[..]
+
+  spec start = if held.size == 0 {
+    state
+  } else {
+    state.after_line((held + frame.signal())[..lookahead])
+  }
+
+  passes_the_held_line(state, frame)
+  prove held.size > 0 or held + frame.signal() == frame.signal()
+  prove from_line(frame, 0) == frame.signal()
+  spec first = start.after_line(from_line(frame, 0)[..lookahead])
+  console_line(frame, 0)
+  passes_a_line(start, frame, 0)
+  prove first.has_followed(frame, 1) and first.frames_scanned == state.frames_scanned
+  follows_the_rest(first, frame, 1)
+  leaves_the_last_line(state, frame, 0)
+}
