@@ -1,6 +1,6 @@
 // What a whole signal does to a set, a line at a time. Only claims use this.
 
-part proofs/in_step
+part proofs/gray, proofs/in_step
 
 import ./console { Frame, Row }
 import ./filters { ColorLine, Filter, Window }
@@ -96,6 +96,10 @@ pub spec fn with_row(rgba: [u8], y: Int, drawing: Drawing) -> List<u8> {
     x = at - y * picture.row_size
     if 0 <= x < picture.row_size { u8(drawing.byte(x / 4, x % 4)) } else { rgba[at] }
   })
+}
+
+pub spec fn is_gray_row(rgba: [u8], y: Int) -> Bool {
+  0 <= y and (y + 1) * picture.row_size <= rgba.size and picture.is_gray(model.row_of(rgba, y))
 }
 
 // The set is between two pictures, and a frame that came next would start one of its lines.

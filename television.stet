@@ -37,6 +37,13 @@ internal spec fn Television.state(self) -> State {
 
 internal spec fn Television.held(self) -> [u8] { @pending }
 
+// A row is gray if the last line that the beam drew on it, from these samples, had no reference.
+spec fn Television.has_gray_rows(self, beam: Beam, samples: [u8]) -> Bool {
+  every y in 0..picture.height {
+    if beam.state().ends_without_color(samples, y, false) { scanning.is_gray_row(@picture.rgba, y) }
+  }
+}
+
 // Returns a set with a black screen, which is in step with a console that starts at the same time.
 pub fn Television.new(filter: Filter = :notch) -> Television {
   Television { filter, picture: Picture.black(), beam: Beam.new() }
@@ -53,12 +60,21 @@ pub fn Television.watch(edit self, frame: Frame) {
   claim same as Television.plain_watch
   claim @state() == end and @pending == scanning.leftover(all)
 
+  // A line with no color reference is shown in gray. In step, that's each row that has no burst.
+  claim @has_gray_rows(old @beam, all)
+  claim if (old self).is_in_step() {
+    every y, row in frame.rows { row.has_burst or scanning.is_gray_row(@picture.rgba, y) }
+  }
+
+  proof scanning.leaves_gray_rows(@state(), all)
+
   // Until then, its lines or its frames straddle the console's, which the tables don't cover.
   if not @is_in_step() { return @plain_watch(frame) }
 
   proof scanning.follows_a_frame(@state(), @pending, frame)
   @picture.draw((edit rgba) => responses.draw(frame, @filter, edit rgba))
   proof model.has_one_picture(@picture.rgba, end.rgba, frame, @filter)
+  proof scanning.shows_gray_rows(@picture.rgba, frame, @filter)
   @count_frame()
   @beam = Beam.locked_at_last_line()
   @pending.clear()
@@ -82,6 +98,10 @@ pub fn Television.receive(edit self, samples: [u8]) {
   spec end = (old self).state().after(all)
   claim @state() == end and @pending == scanning.leftover(all)
 
+  // A line with no color reference is shown in gray.
+  claim @has_gray_rows(old @beam, all)
+
+  proof scanning.leaves_gray_rows(@state(), all)
   if @pending.size + samples.size < sync.lookahead { return @pending.extend(samples) }
 
   // Only a line that began in an earlier part has to be copied.

@@ -76,6 +76,27 @@ pub spec fn Beam.burst(self, line: [u8]) -> Phase? {
   if @is_at_pulse { burst_phase(line) } else { none }
 }
 
+pub spec fn Beam.has_no_reference(self, line: [u8]) -> Bool {
+  not @is_at_pulse or has_weak_burst(line)
+}
+
+// The last of the signal's lines to land on row y has no color reference. If none lands there, this
+// is `so_far`.
+pub spec fn Beam.ends_without_color(self, samples: [u8], y: Int, so_far: Bool) -> Bool {
+  opaque
+
+  decreases samples.size
+
+  if samples.size < 932 { return so_far }
+  line = samples[..932]
+  next = @after(line)
+  next.ends_without_color(
+    samples[line_size(line)..],
+    y,
+    if next.row() == y { @has_no_reference(line) } else { so_far },
+  )
+}
+
 // Wherever it sits and whatever its shape, a burst is weak if it spans less than half of the usual
 // 64 levels.
 pub proof fn narrow_bursts_are_weak(line: [u8], lowest: Int) {
