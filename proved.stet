@@ -24,3 +24,19 @@ pub fn cutting_makes_no_difference(set: Television, samples: [u8], sizes: [Size]
   pieces.receive(rest)
   pieces == whole
 }
+
+// Whatever a set was showing, once the pulses have been gone for a line it's no longer locked, and
+// finishes a picture in every 276 lines of 916 samples.
+pub fn scans_without_pulses(take set: Television, first: [u8], rest: [u8], frames: Size) -> Bool {
+  require first.size >= 932, frames > 0, rest.size == frames * 276 * 916
+  require first.all(level => level >= 40), rest.all(level => level >= 40)
+  claim result
+
+  proof scanning.holds_the_end(set.held() + first)
+  set.receive(first)
+  count = set.frames_scanned
+  prove every level in set.held() + rest { level >= 40 }
+  prove set.state().beam.finds_no_pulse(set.held() + rest)
+  set.receive(rest)
+  not set.is_locked() and set.frames_scanned == count.saturating_add(frames)
+}

@@ -1,6 +1,6 @@
 // What a whole signal does to a set, a line at a time. Only claims use this.
 
-part proofs/gray, proofs/in_step
+part proofs/gray, proofs/in_step, proofs/pace
 
 import ./console { Frame, Row }
 import ./filters { ColorLine, Filter, Window }
@@ -100,6 +100,20 @@ pub spec fn with_row(rgba: [u8], y: Int, drawing: Drawing) -> List<u8> {
 
 pub spec fn is_gray_row(rgba: [u8], y: Int) -> Bool {
   0 <= y and (y + 1) * picture.row_size <= rgba.size and picture.is_gray(model.row_of(rgba, y))
+}
+
+// Since `start`, the set has been through `size` samples in lines of 916 and frames of 276 lines,
+// and still holds `held` of them. A picture is finished at a frame's line 259.
+pub spec fn State.kept_its_pace(self, start: State, size: Int, held: Int) -> Bool {
+  lines = max(size - 16, 0) / 916
+  pictures = ((start.beam.lines + 276 - 259) % 276 + lines) / 276
+  held == size - 916 * lines
+    and @frames_scanned == counted(start.frames_scanned, pictures)
+    and if lines == 0 {
+      self == start
+    } else {
+      not @beam.is_at_pulse and @beam.lines == (start.beam.lines + lines - 1) % 276 + 1
+    }
 }
 
 // The set is between two pictures, and a frame that came next would start one of its lines.

@@ -101,7 +101,13 @@ pub fn Television.receive(edit self, samples: [u8]) {
   // A line with no color reference is shown in gray.
   claim @has_gray_rows(old @beam, all)
 
+  // With no pulses, the set keeps its own pace.
+  claim if (old @beam).state().finds_no_pulse(all) {
+    @state().kept_its_pace((old self).state(), all.size, @pending.size)
+  }
+
   proof scanning.leaves_gray_rows(@state(), all)
+  proof scanning.runs_free(@state(), all)
   if @pending.size + samples.size < sync.lookahead { return @pending.extend(samples) }
 
   // Only a line that began in an earlier part has to be copied.

@@ -97,6 +97,12 @@ pub spec fn Beam.ends_without_color(self, samples: [u8], y: Int, so_far: Bool) -
   )
 }
 
+// No pulse ends a line of this signal, and the one that may have started it isn't long.
+pub spec fn Beam.finds_no_pulse(self, samples: [u8]) -> Bool {
+  not (@is_at_pulse and is_low(samples, 160))
+    and every at in 872..samples.size { not is_pulse(samples, at) }
+}
+
 // Wherever it sits and whatever its shape, a burst is weak if it spans less than half of the usual
 // 64 levels.
 pub proof fn narrow_bursts_are_weak(line: [u8], lowest: Int) {
