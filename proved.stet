@@ -1,8 +1,10 @@
 // Rules that take several calls to state. Each function makes the calls, and is proved to return
 // true.
 
-import ./television { Television }
+import ./console { Frame }
+import ./model
 import ./scanning
+import ./television { Television }
 
 // Any set ends up the same, whether it gets a signal whole or in pieces of any sizes.
 pub fn cutting_makes_no_difference(set: Television, samples: [u8], sizes: [Size]) -> Bool {
@@ -39,4 +41,26 @@ pub fn scans_without_pulses(take set: Television, first: [u8], rest: [u8], frame
   prove set.state().beam.finds_no_pulse(set.held() + rest)
   set.receive(rest)
   not set.is_locked() and set.frames_scanned == count.saturating_add(frames)
+}
+
+// Whatever a set was showing, it follows a console's 21st frame and all that come after it. It's
+// then locked, and has the picture that a new set would.
+pub fn locks_on_again(take set: Television, frames: [Frame], last: Frame) -> Bool {
+  require frames.size >= 20
+  claim result
+
+  for count, frame in frames {
+    invariant set.state().frames_to_lock(set.held()) <= max(20 - count, 0)
+
+    proof scanning.gets_nearer(set.state(), set.held(), frame)
+    set.receive(frame.encode())
+  }
+
+  var fresh = Television.new(set.filter)
+  proof scanning.follows_a_frame(set.state(), set.held(), last)
+  proof scanning.follows_a_frame(fresh.state(), fresh.held(), last)
+  set.receive(last.encode())
+  fresh.receive(last.encode())
+  proof model.has_one_picture(set.picture.rgba, fresh.picture.rgba, last, set.filter)
+  set.is_locked() and set.picture == fresh.picture
 }

@@ -1,6 +1,6 @@
 // What a whole signal does to a set, a line at a time. Only claims use this.
 
-part proofs/gray, proofs/in_step, proofs/pace
+part proofs/gray, proofs/in_step, proofs/locking, proofs/pace
 
 import ./console { Frame, Row }
 import ./filters { ColorLine, Filter, Window }
@@ -121,6 +121,13 @@ pub spec fn State.is_ready(self, held: [u8]) -> Bool {
   @beam.is_at_pulse
     and 259 <= @beam.lines < 276
     and (held.size == 0 or held == console.blank_line[..])
+}
+
+// At most how many of a console's frames it takes until the set is ready for the next.
+pub spec fn State.frames_to_lock(self, held: [u8]) -> Int {
+  if @is_ready(held) { return 0 }
+  if not (@beam.is_at_pulse and held == console.blank_line[..]) { return 20 }
+  if @beam.lines >= 256 { 1 } else { @beam.lines / 14 + 1 }
 }
 
 // It makes no difference where a signal is cut.

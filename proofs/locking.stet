@@ -1,0 +1,114 @@
+// Why any set locks on to a console. Its lines drift into step within one frame. After that, the
+// start of its frame drifts by 14 lines in each of the console's, until a long pulse catches it.
+
+part of scanning
+
+// Each frame brings the set nearer to being ready for the next.
+pub proof fn gets_nearer(state: State, held: [u8], frame: Frame) {
+  spec all = held + frame.signal()
+
+  require state.rgba.size == picture.height * picture.row_size, 0 <= state.beam.lines <= 276
+
+  claim state.after(all).frames_to_lock(leftover(all)) <= max(state.frames_to_lock(held) - 1, 0)
+
+  catches_a_line(state, held, frame)
+  if state.is_ready(held) {
+    follows_a_frame(state, held, frame)
+  } else if state.beam.is_at_pulse and held == console.blank_line[..] {
+    spec start = state.after_line(all[..lookahead])
+    passes_the_held_line(state, frame)
+    prove from_line(frame, 0) == frame.signal()
+    counts_lines(start, frame, 0)
+  }
+}
+
+// The set ends the frame in step with its lines.
+spec fn State.catches_a_line(self, samples: [u8]) -> Bool {
+  beam = @after(samples).beam
+  beam.is_at_pulse and 0 <= beam.lines <= 276 and leftover(samples) == console.blank_line[..]
+}
+
+// Whatever the set was holding, it gets past that within a line of the frame's start.
+proof fn catches_a_line(state: State, held: [u8], frame: Frame) {
+  spec all = held + frame.signal()
+
+  require 0 <= state.beam.lines <= 276
+
+  claim state.catches_a_line(all)
+
+  decreases held.size
+
+  spec line = all[..lookahead]
+  spec size = timing.line_size(line)
+  if size < held.size {
+    prove all[size..] == held[size..] + frame.signal()
+    catches_a_line(state.after_line(line), held[size..], frame)
+  } else {
+    prove all[size..] == frame.signal()[size - held.size..]
+    drifts(state.after_line(line), frame, size - held.size)
+  }
+}
+
+// How many lines of 916 samples it takes to drift from `start` to where a pulse can be caught.
+spec fn lines_to_drift(start: Int) -> Int {
+  late = start % 912
+  if late <= 40 or late >= 908 { 0 } else { (908 - late + 3) / 4 }
+}
+
+proof fn drifts(state: State, frame: Frame, start: Int) {
+  require 0 <= state.beam.lines <= 276, start >= 0, start / 912 + lines_to_drift(start) <= 250
+  claim state.catches_a_line(frame.signal()[start..])
+  decreases lines_to_drift(start)
+
+  spec samples = frame.signal()[start..]
+  spec line = samples[..lookahead]
+  spec (size, next) = (timing.line_size(line), state.after_line(line))
+  finds_line_starts(frame, start)
+  prove samples[size..] == frame.signal()[start + size..]
+  if lines_to_drift(start) > 0 {
+    prove timing.next_pulse(line) is none
+    drifts(next, frame, start + 916)
+  } else {
+    spec k = (start + 916) / 912
+    prove timing.is_pulse(line, 912 * k - start)
+    prove timing.next_pulse(line) is some(at) and start + at == 912 * k
+    counts_lines(next, frame, k)
+    leaves_the_last_line(next, frame, k)
+  }
+}
+
+// Wherever a scan starts, the only pulses that it can find are the console's own.
+proof fn finds_line_starts(frame: Frame, start: Int) {
+  spec line = frame.signal()[start..][..lookahead]
+
+  require 0 <= start <= signal.samples_per_frame - lookahead
+
+  claim every at in 872..917 { timing.is_pulse(line, at) == ((start + at) % 912 == 0) }
+
+  prove every at in 0..lookahead {
+    (line[at] < 40) == ((start + at) % 912 < signal.pulse_size_of((start + at) / 912))
+  }
+}
+
+// In step with the console's lines, the beam counts them, and starts again if a long pulse comes
+// late enough.
+proof fn counts_lines(state: State, frame: Frame, k: Int) {
+  spec (lines, end) = (state.beam.lines, state.after(from_line(frame, k)).beam)
+
+  require 0 <= k <= 261, state.beam.is_at_pulse, 1 <= lines <= 276
+
+  claim end.is_at_pulse and 1 <= end.lines <= 276
+  claim if k >= 3 or lines + 2 - k < 259 {
+    end.lines == (lines + 261 - k - 1) % 276 + 1
+  } else {
+    259 <= end.lines <= 261
+  }
+
+  decreases 261 - k
+
+  if k < 261 {
+    console_line(frame, k)
+    passes_a_line(state, frame, k)
+    counts_lines(state.after_line(from_line(frame, k)[..lookahead]), frame, k + 1)
+  }
+}
