@@ -1,35 +1,13 @@
 // Times one frame through each path. At sixty frames a second, there are 16.7 ms for one.
 
 import oldtv { Filter, Frame, Television }
-import random
 import extra/timing
-
-// Noise in all 256 colors, with an alternating wave, is the hardest case for the tables' cache.
-fn noise(seed: u64, colors: Int) -> Frame {
-  require 1 <= colors <= 256
-
-  var rng = random.new(seed), frame = Frame.new()
-  for y in 0..oldtv.frame_height {
-    for x in 0..oldtv.frame_width { frame.rows[y].pixels[x] = u8(rng.below(colors)) }
-  }
-
-  frame.alternate_wave()
-  frame
-}
+import ./loads { noise, with_early_pulses }
 
 // Returns a pixel, so that the work can't be left out.
 fn watch(edit set: Television, frame: Frame) -> oldtv.Rgb {
   set.watch(frame)
   set.picture.pixel(320, 120)
-}
-
-// Starts every pulse a sample early, which gives each line an odd phase. That's the slowest signal.
-fn with_early_pulses(take samples: List<u8>) -> List<u8> {
-  for end in oldtv.samples_per_line..=samples.size by oldtv.samples_per_line {
-    samples[end - 1] = oldtv.pulse_level
-  }
-
-  samples
 }
 
 // Hands a signal over in pieces, and returns a pixel.

@@ -1,0 +1,46 @@
+// Prints how many microseconds a frame takes on each path, and then a checksum of the pictures.
+// test/pace.sh runs this as native code, Wasm and JavaScript.
+
+import oldtv { Filter, Frame, Television, samples_per_frame }
+import ./loads { noise, with_early_pulses }
+
+const rounds = 6
+const frames_per_round = 5
+
+type Path = watch | receive | odd_phase | single_samples
+
+// Every path but the first has to make its signal too.
+fn show(edit set: Television, frame: Frame, path: Path) {
+  match path {
+    :watch => set.watch(frame)
+    :receive => set.receive(frame.encode())
+    :odd_phase => set.receive(with_early_pulses(frame.encode()))
+    :single_samples => for sample in frame.encode().chunks(1) { set.receive(sample) }
+  }
+}
+
+// The best round is the one that other programs disturbed least.
+fn time_a_frame(edit set: Television, frame: Frame, path: Path) -> Duration {
+  var best = 1h
+  for _ in 0..rounds {
+    start = Clock.monotonic()
+    for _ in 0..frames_per_round { show(edit set, frame, path) }
+    best = min(best, Clock.monotonic() - start)
+  }
+
+  best / frames_per_round
+}
+
+fn main() {
+  var frame = noise(1, 256), checksum: u32 = 0
+  for y in 0..oldtv.frame_height by 16 { frame.rows[y].has_burst = false }
+  for path in Path.all {
+    for filter in Filter.all {
+      var set = Television.new(filter)
+      Console.print("{time_a_frame(edit set, frame, path).micros()} us {path.name} {filter.name}")
+      for byte in set.picture.rgba { checksum = checksum *% 31 +% u32(byte) }
+    }
+  }
+
+  Console.print("pictures {checksum}")
+}
