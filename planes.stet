@@ -189,7 +189,7 @@ inline fn Planes.paint(self, strip: StripNumber, edit rgba: [u8]) {
   require rgba.size == strip_bytes
   claim @are_in(true, 2 * lanes * strip, rgba)
 
-  var red = [[i16(0); lanes]; 2], green = [[i16(0); lanes]; 2], blue = [[i16(0); lanes]; 2]
+  var red = two_rows(), green = two_rows(), blue = two_rows()
   for x in 0..lanes {
     at = margin + strip * lanes + x
     (first, second) = @softened(at)
@@ -226,7 +226,7 @@ inline fn Planes.paint_gray(self, strip: StripNumber, edit rgba: [u8]) {
   claim picture.is_gray(rgba)
   claim @are_in(false, 2 * lanes * strip, rgba)
 
-  var light = [[i16(0); lanes]; 2]
+  var light = two_rows()
   for x in 0..lanes {
     (light[0][x], light[1][x]) = @softened(margin + strip * lanes + x)
   }
@@ -234,6 +234,9 @@ inline fn Planes.paint_gray(self, strip: StripNumber, edit rgba: [u8]) {
   gray = to_channel(light)
   interleave(gray, gray, gray, edit rgba)
 }
+
+// JavaScript makes these much faster than it copies one row.
+inline fn two_rows() -> [[i16; lanes]; 2] { [[0; lanes], [0; lanes]] }
 
 // Returns the brightness at a console pixel's two samples, with weights of 1, 2 and 1.
 inline fn Planes.softened(self, at: Size) -> (i16, i16) {
@@ -285,12 +288,9 @@ inline fn interleave(red: Channel, green: Channel, blue: Channel, edit rgba: [u8
       every x in 0..16 * quarter { rgba[4 * x] == rgba[4 * x + 1] == rgba[4 * x + 2] }
     }
 
-    var bytes = [u8(0); 64]
     for at in 0..64 {
       from = at / 16 * 16 + 4 * quarter + at % 16 / 4
-      bytes[at] = if at % 4 == 3 { picture.opaque } else { channels[at % 4][from] }
+      rgba[64 * quarter + at] = if at % 4 == 3 { picture.opaque } else { channels[at % 4][from] }
     }
-
-    rgba[64 * quarter..64 * quarter + 64].copy_from(bytes)
   }
 }

@@ -159,7 +159,7 @@ inline fn separate(
   )
 
   // A strip that repeats has the sums of the one before it, and ends with the same group.
-  var sums = [[i16(0); lanes]; 4]
+  var sums = four_rows()
   for strip in 0..planes.strips_per_row {
     invariant is_group(left, table, offsets, margin + strip * lanes - 2)
     invariant strip == 0 or is_strip(sums, table, offsets, strip - 1)
@@ -214,7 +214,7 @@ inline fn add_strip(
   claim is_group(left, table, offsets, margin + (strip + 1) * lanes - 2)
   claim is_strip(result, table, offsets, strip)
 
-  var blocks = [[i16(0); lanes]; 4]
+  var blocks = four_rows()
   for block in 0..4 {
     invariant is_group(left, table, offsets, margin + strip * lanes + block * block_size - 2)
     invariant every done in 0..block {
@@ -242,10 +242,12 @@ inline fn add_group(table: Table, offsets: Offsets, start: Size) -> Block {
   proved require start % group_size == 2
   claim is_group(result, table, offsets, start)
 
+  // In JavaScript, a pass for each response would take twice as long.
+  (a, b) = (Int(offsets[start]), place_size + offsets[start + 1])
+  (c, d) = (2 * place_size + offsets[start + 2], 3 * place_size + offsets[start + 3])
   var sums: Block = [0; lanes]
-  for place in 0..group_size {
-    response = place * place_size + offsets[start + place]
-    for lane in 0..lanes { sums[lane] = sums[lane] +% table[response + lane] }
+  for lane in 0..lanes {
+    sums[lane] = table[a + lane] +% table[b + lane] +% table[c + lane] +% table[d + lane]
   }
 
   sums
@@ -260,7 +262,7 @@ inline fn deal(rows: [[i16; lanes]; 4]) -> [[i16; lanes]; 4] {
     }
   }
 
-  var dealt = [[i16(0); lanes]; 4]
+  var dealt = four_rows()
   for row in 0..4 {
     for lane in 0..lanes {
       from = lane / 8 % 2 * 16 + row / 2 * 8 + lane % 8
@@ -274,6 +276,9 @@ inline fn deal(rows: [[i16; lanes]; 4]) -> [[i16; lanes]; 4] {
 
   dealt
 }
+
+// JavaScript makes these much faster than it copies one row.
+inline fn four_rows() -> [[i16; lanes]; 4] { [[0; lanes], [0; lanes], [0; lanes], [0; lanes]] }
 
 // Measures what the filter makes of each of a group's samples, and scales that by each color.
 fn tabulate(phase: Phase) -> Table {
