@@ -57,6 +57,8 @@ pub fn Television.is_locked(self) -> Bool { @beam.is_locked() }
 pub fn Television.watch(edit self, frame: Frame) {
   spec all = old @pending + frame.signal()
   spec end = (old self).state().after(all)
+  claim never panics
+  claim terminates
   claim same as Television.plain_watch
   claim @state() == end and @pending == scanning.leftover(all)
 
@@ -96,6 +98,8 @@ fn Television.is_in_step(self) -> Bool {
 pub fn Television.receive(edit self, samples: [u8]) {
   spec all = old @pending + samples
   spec end = (old self).state().after(all)
+  claim never panics
+  claim terminates
   claim @state() == end and @pending == scanning.leftover(all)
 
   // A line with no color reference is shown in gray.

@@ -13,3 +13,12 @@ test "a set stays on the table-driven path, and gets back to it after a break" {
   for _ in 0..22 { set.watch(frame) }
   expect set.is_in_step()
 }
+
+test "the count of frames stops at its limit, on either path" {
+  frame = random_frame(4)
+  var set = Television { ..Television.new(), frames_scanned: Int.max_value() - 1 }
+  for _ in 0..2 {
+    if each(true, false) { set.watch(frame) } else { set.receive(frame.encode()) }
+    expect set.frames_scanned == Int.max_value()
+  }
+}
