@@ -121,8 +121,9 @@ simd fn Scratch.separate(edit self, phase: Phase) {
     invariant @is_split(1, phase, margin, margin + strip * lanes)
 
     for x in 0..lanes {
+      // Both samples of each pixel so far are done.
       invariant @is_split(0, phase, margin, margin + strip * lanes + x)
-      invariant @is_split(1, phase, margin, margin + strip * lanes + x)
+        and @is_split(1, phase, margin, margin + strip * lanes + x)
 
       at = margin + strip * lanes + x
       (@parts.first_luma[at], @parts.u[at]) = split(@sums[0], @centers[0][at], at, wave[x])

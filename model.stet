@@ -138,10 +138,8 @@ pub proof fn color_between(drawing: Drawing, at: Int) {
   claim if at % 2 == 1 { 2 * drawing.u(at) == drawing.u(at - 1) + drawing.u(at + 1) }
   claim if at % 2 == 0 { 2 * drawing.v(at) == drawing.v(at - 1) + drawing.v(at + 1) }
 
+  // The same holds of each part of each line's color.
   mean_of_neighbors(drawing.line.window, drawing.line.phase, at)
-  mean_of_neighbors(drawing.line.window, drawing.line.phase + 3, at)
-  mean_of_neighbors(drawing.partner.window, drawing.partner.phase, at)
-  mean_of_neighbors(drawing.partner.window, drawing.partner.phase + 3, at)
 }
 
 proof fn mean_of_neighbors(window: Window, phase: Int, at: Int) {
@@ -191,8 +189,6 @@ pub proof fn adds_a_row(before: [u8], after: [u8], frame: Frame, filter: Filter,
   require every at in 0..y * picture.row_size { after[at] == before[at] }
   require drawing_of(frame, filter, y).is_in(row_of(after, y))
   claim has_rows(after, frame, filter, y + 1)
-
-  prove every above in 0..y { row_of(after, above) == row_of(before, above) }
 }
 
 // The samples that reach pixel x are the same as those this far to the left.

@@ -124,11 +124,6 @@ proof fn paints_a_pixel(parts: Planes, drawing: Drawing, x: Int, channel: Int) {
   claim parts.byte(drawing.has_color, x, channel) == drawing.byte(x, channel)
 
   model.color_between(drawing, filters.reach + x)
-  prove parts.has_first(drawing, x / 2) and parts.has_second(drawing, x / 2)
-  prove parts.has_first(drawing, x / 2 + 1) and parts.has_second(drawing, x / 2 - 1)
-  prove parts.light(drawing.has_color, x, channel) == drawing.light(x, channel) by {
-    cases x % 2 == 0
-  }
 }
 
 pub type Sign = i16 where -1 <= it <= 1
@@ -161,8 +156,6 @@ pub simd fn Planes.draw(self, has_color: Bool, repeats: Strips, edit rgba: [u8])
 
   simd512.enable()
   for strip in 0..strips_per_row {
-    invariant has_color
-      or every x in 0..2 * lanes * strip { rgba[4 * x] == rgba[4 * x + 1] == rgba[4 * x + 2] }
     invariant if @repeat_at(has_color, repeats) {
       every at in 0..strip * strip_bytes { rgba[at] == @byte(has_color, at / 4, at % 4) }
     }
@@ -284,10 +277,6 @@ inline fn interleave(red: Channel, green: Channel, blue: Channel, edit rgba: [u8
 
   channels = [red, green, blue]
   for quarter in 0..4 {
-    invariant if red == green and green == blue {
-      every x in 0..16 * quarter { rgba[4 * x] == rgba[4 * x + 1] == rgba[4 * x + 2] }
-    }
-
     for at in 0..64 {
       from = at / 16 * 16 + 4 * quarter + at % 16 / 4
       rgba[64 * quarter + at] = if at % 4 == 3 { picture.opaque } else { channels[at % 4][from] }

@@ -18,7 +18,6 @@ pub fn cutting_makes_no_difference(set: Television, samples: [u8], sizes: [Size]
 
     cut = min(size, rest.size)
     proof scanning.pieces_join(pieces.state(), pieces.held() + rest[..cut], rest[cut..])
-    prove pieces.held() + rest[..cut] + rest[cut..] == pieces.held() + rest
     pieces.receive(rest[..cut])
     rest = rest[cut..]
   }
@@ -37,8 +36,6 @@ pub fn scans_without_pulses(take set: Television, first: [u8], rest: [u8], frame
   proof scanning.holds_the_end(set.held() + first)
   set.receive(first)
   count = set.frames_scanned
-  prove every level in set.held() + rest { level >= 40 }
-  prove set.state().beam.finds_no_pulse(set.held() + rest)
   set.receive(rest)
   not set.is_locked() and set.frames_scanned == count.saturating_add(frames)
 }

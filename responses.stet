@@ -60,10 +60,6 @@ pub simd fn draw(frame: Frame, filter: Filter, edit rgba: [u8]) {
   var parts = Planes {}, has_color_above = false, repeats_above = Strips {}
   for y, row in frame.rows {
     invariant model.has_rows(rgba, frame, filter, y)
-    invariant every at in 0..planes.size {
-      margin <= at < margin + console.width or offsets[at] == 0
-    }
-
     invariant has_color_above == (y > 0 and frame.rows[y - 1].has_burst)
     invariant if y > 0 {
       are_colors(colors, frame.rows[y - 1]) and repeats_at(frame.rows[y - 1], repeats_above)
@@ -77,7 +73,7 @@ pub simd fn draw(frame: Frame, filter: Filter, edit rgba: [u8]) {
 
     prove are_offsets(offsets, row)
     proof margins_are_black(row, offsets)
-    spec (above, before) = (colors, rgba)
+    spec above = colors
     spec partner = if y > 0 { frame.rows[y - 1] } else { row }
     table = tables[Int(row.is_flipped)]
     repeats = find_repeats(row)
@@ -105,7 +101,6 @@ pub simd fn draw(frame: Frame, filter: Filter, edit rgba: [u8]) {
 
     prove model.drawing_of(frame, filter, y)
       .is_in(rgba[y * picture.row_size..(y + 1) * picture.row_size])
-    proof model.adds_a_row(before, rgba, frame, filter, y)
     (has_color_above, repeats_above) = (row.has_burst, repeats)
   }
 }
@@ -120,8 +115,6 @@ inline fn find_repeats(row: Row) -> Strips {
 
   var repeats = Strips {}
   for strip in 2..planes.strips_per_row - 1 {
-    invariant repeats_at(row, repeats)
-
     start = strip * lanes - reach
     changes = masks.bitmask_x64(x => row.pixels[start + x] != row.pixels[start + x - lanes])
     if changes.trailing_zeros() >= lanes + 2 * reach { repeats.bits |= 1 << strip }
@@ -162,14 +155,12 @@ inline fn separate(
   var sums = four_rows()
   for strip in 0..planes.strips_per_row {
     invariant is_group(left, table, offsets, margin + strip * lanes - 2)
-    invariant strip == 0 or is_strip(sums, table, offsets, strip - 1)
     invariant work.is_mixed(colors, parts, 0, margin, margin + strip * lanes)
     invariant work.is_mixed(colors, parts, 1, margin - 1, margin + strip * lanes)
     invariant work.is_waiting(colors, margin + strip * lanes)
 
     proof if repeats.has(strip) { sums_repeat(table, offsets, strip, sums, left) }
     if not repeats.has(strip) { sums = add_strip(table, offsets, strip, edit left) }
-    prove is_strip(sums, table, offsets, strip)
     for x in 0..lanes {
       invariant work.is_mixed(colors, parts, 0, margin, margin + strip * lanes + x)
       invariant work.is_mixed(colors, parts, 1, margin - 1, margin + strip * lanes + x)
@@ -216,11 +207,6 @@ inline fn add_strip(
 
   var blocks = four_rows()
   for block in 0..4 {
-    invariant is_group(left, table, offsets, margin + strip * lanes + block * block_size - 2)
-    invariant every done in 0..block {
-      is_block(blocks[done], table, offsets, margin + strip * lanes + done * block_size)
-    }
-
     start = margin + strip * lanes + block * block_size
     middle = add_group(table, offsets, start + 2)
     right = add_group(table, offsets, start + 6)

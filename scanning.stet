@@ -139,8 +139,6 @@ pub proof fn pieces_join(state: State, first: [u8], second: [u8]) {
   if first.size >= lookahead {
     spec line = first[..lookahead]
     spec size = timing.line_size(line)
-    prove (first + second)[..lookahead] == line
-    prove (first + second)[size..] == first[size..] + second
     pieces_join(state.after_line(line), first[size..], second)
   }
 }

@@ -101,13 +101,11 @@ inline fn find_next_pulse(samples: [u8]) -> Size? {
   // Nothing before the first low sample can start a pulse.
   start = lookahead - 64
   lows = masks.bitmask_x64(k => samples[start + k] < signal.pulse_threshold)
-  prove every at in start..start + lows.trailing_zeros() { samples[at] >= signal.pulse_threshold }
   for at in max(start + lows.trailing_zeros(), min_line_size)..=own_line_size {
     invariant every before in min_line_size..at {
       not timing.is_pulse(samples[..lookahead], before)
     }
 
-    prove timing.is_pulse(samples[..lookahead], at) == timing.is_pulse(samples, at)
     if samples[at - 1] >= signal.pulse_threshold and is_low(samples, at) { return at }
   }
 
@@ -129,9 +127,6 @@ inline fn find_burst(samples: [u8]) -> Phase? {
 
   var along_cosine = i32(0), along_sine = i32(0)
   for cycle in 0..signal.burst_size / 4 {
-    invariant along_cosine == timing.swing(samples[..lookahead], 0, cycle)
-    invariant along_sine == timing.swing(samples[..lookahead], 1, cycle)
-
     at = signal.burst_start + 4 * cycle
     along_cosine += i32(samples[at]) - i32(samples[at + 2])
     along_sine += i32(samples[at + 1]) - i32(samples[at + 3])

@@ -68,8 +68,6 @@ pub fn Television.watch(edit self, frame: Frame) {
     every y, row in frame.rows { row.has_burst or scanning.is_gray_row(@picture.rgba, y) }
   }
 
-  proof scanning.leaves_gray_rows(@state(), all)
-
   // Until then, its lines or its frames straddle the console's, which the tables don't cover.
   if not @is_in_step() { return @plain_watch(frame) }
 
@@ -118,15 +116,13 @@ pub fn Television.receive(edit self, samples: [u8]) {
   var scratch = Scratch.new(), rest = samples
   while not @pending.is_empty() and @pending.size + rest.size >= sync.lookahead {
     invariant @state().after(@pending + rest) == end
-    invariant scanning.leftover(@pending + rest) == scanning.leftover(all)
     decreases @pending.size
 
     held = @pending.size
     var joined = [u8(0); sync.lookahead]
     joined[..held].copy_from(@pending)
     joined[held..].copy_from(rest[..sync.lookahead - held])
-    spec (before, left) = (@state(), @pending + rest)
-    prove joined[..sync.lookahead] == left[..sync.lookahead]
+    spec left = @pending + rest
     size = @scan_line(joined, edit scratch)
     @pending.remove_range(0, min(size, held))
     rest = rest[max(size - held, 0)..]
@@ -183,7 +179,6 @@ fn Television.draw_line(
 
   var window = [u8(0); filters.window_size]
   window.copy_from(samples[filters.window_start..filters.window_start + filters.window_size])
-  prove window == scanning.window_of(samples[..sync.lookahead])
   if burst is some(phase) {
     // With no color above it, a comb has nothing to compare, and works as a notch.
     line = ColorLine { window, phase }

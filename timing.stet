@@ -108,9 +108,4 @@ pub spec fn Beam.finds_no_pulse(self, samples: [u8]) -> Bool {
 pub proof fn narrow_bursts_are_weak(line: [u8], lowest: Int) {
   require line.size >= 140, every at in 76..140 { lowest <= line[at] < lowest + 32 }
   claim has_weak_burst(line)
-
-  prove every cycles in 0..17 {
-    -31 * cycles <= swing(line, 0, cycles) <= 31 * cycles
-      and -31 * cycles <= swing(line, 1, cycles) <= 31 * cycles
-  }
 }

@@ -31,8 +31,6 @@ proof fn keeps_gray(state: State, samples: [u8], y: Int, is_gray: Bool) {
       is_gray
     }
 
-    prove next.rgba.size == state.rgba.size
-    prove if is_still_gray { is_gray_row(next.rgba, y) } by { cases next.beam.row() == y }
     keeps_gray(next, samples[timing.line_size(line)..], y, is_still_gray)
   }
 }

@@ -68,11 +68,6 @@ proof fn follows_a_line(state: State, frame: Frame, k: Int) {
     model.gray_ignores_phase(model.line_of(frame.rows[y]))
     prove next.rgba == with_row(state.rgba, y, drawing)
     prove state.rgba.size == picture.height * picture.row_size
-    prove drawing.is_in(model.row_of(next.rgba, y))
-    prove model.drawing_of(frame, state.filter, y).is_in(model.row_of(next.rgba, y)) by {
-      cases frame.rows[y].has_burst
-    }
-
     model.adds_a_row(state.rgba, next.rgba, frame, state.filter, y)
   }
 }
@@ -105,7 +100,6 @@ proof fn passes_a_line(state: State, frame: Frame, k: Int) {
   claim leftover(from_line(frame, k)) == leftover(from_line(frame, k + 1))
 
   console_line(frame, k)
-  prove from_line(frame, k)[912..] == from_line(frame, k + 1)
 }
 
 proof fn leaves_the_last_line(state: State, frame: Frame, k: Int) {
@@ -126,11 +120,6 @@ proof fn passes_the_held_line(state: State, frame: Frame) {
   claim timing.next_pulse(line) == 912 and not timing.is_low(line, 160)
   claim state.after(all) == state.after_line(line).after(frame.signal())
   claim leftover(all) == leftover(frame.signal())
-
-  prove every at in 0..lookahead { (line[at] < 40) == (at < 64 or at >= 912) }
-  prove timing.is_pulse(line, 912)
-  prove timing.next_pulse(line) == 912
-  prove all[912..] == frame.signal()
 }
 
 // A beam that's at a pulse, and has finished its picture, takes the next frame from its start.
@@ -153,11 +142,9 @@ pub proof fn follows_a_frame(state: State, held: [u8], frame: Frame) {
 
   passes_the_held_line(state, frame)
   prove held.size > 0 or held + frame.signal() == frame.signal()
-  prove from_line(frame, 0) == frame.signal()
   spec first = start.after_line(from_line(frame, 0)[..lookahead])
   console_line(frame, 0)
   passes_a_line(start, frame, 0)
-  prove first.has_followed(frame, 1) and first.frames_scanned == state.frames_scanned
   follows_the_rest(first, frame, 1)
   leaves_the_last_line(state, frame, 0)
 }

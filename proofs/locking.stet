@@ -17,7 +17,6 @@ pub proof fn gets_nearer(state: State, held: [u8], frame: Frame) {
   } else if state.beam.is_at_pulse and held == console.blank_line[..] {
     spec start = state.after_line(all[..lookahead])
     passes_the_held_line(state, frame)
-    prove from_line(frame, 0) == frame.signal()
     counts_lines(start, frame, 0)
   }
 }
@@ -41,10 +40,8 @@ proof fn catches_a_line(state: State, held: [u8], frame: Frame) {
   spec line = all[..lookahead]
   spec size = timing.line_size(line)
   if size < held.size {
-    prove all[size..] == held[size..] + frame.signal()
     catches_a_line(state.after_line(line), held[size..], frame)
   } else {
-    prove all[size..] == frame.signal()[size - held.size..]
     drifts(state.after_line(line), frame, size - held.size)
   }
 }
@@ -64,14 +61,11 @@ proof fn drifts(state: State, frame: Frame, start: Int) {
   spec line = samples[..lookahead]
   spec (size, next) = (timing.line_size(line), state.after_line(line))
   finds_line_starts(frame, start)
-  prove samples[size..] == frame.signal()[start + size..]
   if lines_to_drift(start) > 0 {
-    prove timing.next_pulse(line) is none
     drifts(next, frame, start + 916)
   } else {
     spec k = (start + 916) / 912
     prove timing.is_pulse(line, 912 * k - start)
-    prove timing.next_pulse(line) is some(at) and start + at == 912 * k
     counts_lines(next, frame, k)
     leaves_the_last_line(next, frame, k)
   }
@@ -84,10 +78,6 @@ proof fn finds_line_starts(frame: Frame, start: Int) {
   require 0 <= start <= signal.samples_per_frame - lookahead
 
   claim every at in 872..917 { timing.is_pulse(line, at) == ((start + at) % 912 == 0) }
-
-  prove every at in 0..lookahead {
-    (line[at] < 40) == ((start + at) % 912 < signal.pulse_size_of((start + at) / 912))
-  }
 }
 
 // In step with the console's lines, the beam counts them, and starts again if a long pulse comes
@@ -108,7 +98,6 @@ proof fn counts_lines(state: State, frame: Frame, k: Int) {
 
   if k < 261 {
     console_line(frame, k)
-    passes_a_line(state, frame, k)
     counts_lines(state.after_line(from_line(frame, k)[..lookahead]), frame, k + 1)
   }
 }

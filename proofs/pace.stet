@@ -11,17 +11,7 @@ pub proof fn runs_free(state: State, samples: [u8]) {
   decreases samples.size
 
   if samples.size >= lookahead and state.beam.finds_no_pulse(samples) {
-    spec line = samples[..lookahead]
-    spec next = state.after_line(line)
-    prove every at in 872..917 { timing.is_pulse(line, at) == timing.is_pulse(samples, at) }
-    prove timing.next_pulse(line) is none
-    prove next.beam.lines == state.beam.lines % 276 + 1
-    prove every at in 872..samples.size - 916 {
-      timing.is_pulse(samples[916..], at) == timing.is_pulse(samples, at + 916)
-    }
-
-    prove next.beam.finds_no_pulse(samples[916..])
-    runs_free(next, samples[916..])
+    runs_free(state.after_line(samples[..lookahead]), samples[916..])
   }
 }
 

@@ -8,16 +8,6 @@ proof fn margins_are_black(row: Row, offsets: Offsets) {
   require are_offsets(offsets, row)
 
   claim has_black_margins(table, offsets)
-
-  has_right_table(tables, row)
-  prove every at in 0..planes.size {
-    every lane in 0..lanes {
-      is_own = lane % block_size == (at + 2) % group_size + 2
-      margin <= at < margin + console.width or is_own or look_up(table, offsets, at, lane) == 0
-    }
-  } by {
-    finds_response(table, offsets, row, at, lane)
-  }
 }
 
 // These are a row's own colors, wherever a comb will need them.
@@ -92,16 +82,10 @@ proof fn row_is_ready(
   prove every x in 2 * lanes..picture.width {
     if copies.has(x / (2 * lanes)) { drawing.repeats(x, 2 * lanes) }
   } by {
-    both_have(repeats, partner_repeats, copies, x / (2 * lanes))
     line_repeats(row, repeats, x)
-    line_repeats(partner, partner_repeats, x)
+    line_repeats(partner, partner_repeats, x)  // A comb's copy needs the row above to repeat too.
     model.same_samples_same_pixel(drawing, x, 2 * lanes)
   }
-}
-
-proof fn both_have(a: Strips, b: Strips, both: Strips, strip: StripNumber) {
-  require both.bits == a.bits & b.bits
-  claim both.has(strip) == (a.has(strip) and b.has(strip))
 }
 
 proof fn shifted_sums(row: Row, offsets: Offsets, half: Int, at: Int) {

@@ -74,12 +74,6 @@ proof fn sums_repeat(
       look_up(table, offsets, at, lane) == look_up(table, offsets, at - lanes, lane)
     }
   }
-
-  prove every plane in 0..4 {
-    every x in 0..lanes {
-      total(table, offsets, plane, start + x) == total(table, offsets, plane, start + x - lanes)
-    }
-  }
 }
 
 // What `separate` starts from.

@@ -34,10 +34,6 @@ fn is_table(table: Table, phase: Phase) -> Bool {
   }
 }
 
-proof fn has_right_table(all: Tables, row: Row) {
-  claim is_table(all[Int(row.is_flipped)], row.phase())
-}
-
 spec fn are_offsets(offsets: Offsets, row: Row) -> Bool {
   every at in 0..planes.size { offsets[at] == lanes * (row.pixels.get(at - margin) else 0) }
 }
@@ -133,7 +129,6 @@ proof fn adds_up(table: Table, offsets: Offsets, row: Row, plane: Int, at: Int) 
   finds_response(table, offsets, row, start + 3, lane)
   finds_response(table, offsets, row, start + 4, lane)
   finds_response(table, offsets, row, start + 5, lane)
-  cases at % group_size, plane
 }
 
 // No row can overflow a lane, and each lane's sum is what the filters would find.
@@ -147,6 +142,5 @@ pub proof fn sums_are_exact(row: Row, offsets: Offsets, plane: Int, at: Int) {
     == if plane < 2 { 8 * luma_sum(row, plane, at) } else { 32 * color_sum(row, plane - 2, at) }
   claim -32_768 <= sum <= 32_767
 
-  has_right_table(tables, row)
   adds_up(tables[Int(row.is_flipped)], offsets, row, plane, at)
 }
