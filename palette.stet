@@ -52,30 +52,9 @@ pub type Level = u8 where it >= signal.pulse_threshold
 
 // Returns a pixel's two levels, in the first or the second half of the color wave's cycle.
 pub inline fn two_levels(index: u8, is_second_half: Bool) -> (Level, Level) {
-  claim result == plain_two_levels(index, is_second_half) by { prove are_small_tables_right }
+  spec quarter = if is_second_half { 2 } else { 0 }
+  claim result == (level(index, quarter), level(index, quarter + 1))
 
-  look_up(index, is_second_half)
-}
-
-fn plain_two_levels(index: u8, is_second_half: Bool) -> (u8, u8) {
-  if is_second_half {
-    (level(index, 2), level(index, 3))
-  } else {
-    (level(index, 0), level(index, 1))
-  }
-}
-
-// The build tries every entry, and the proof takes its answer.
-const are_small_tables_right: Bool = check_small_tables()
-
-fn check_small_tables() -> Bool {
-  every index in 0..256 {
-    look_up(u8(index), false) == plain_two_levels(u8(index), false)
-      and look_up(u8(index), true) == plain_two_levels(u8(index), true)
-  }
-}
-
-inline fn look_up(index: u8, is_second_half: Bool) -> (Level, Level) {
   brightness = index & 15
   at = ((index >> 1) & 0x38) | min(brightness, 15 - brightness)
   u = if index < 128 { u_rises.0[at] } else { u_rises.1[at] }

@@ -73,29 +73,17 @@ pub simd fn draw(frame: Frame, filter: Filter, edit rgba: [u8]) {
 
     prove are_offsets(offsets, row)
     proof margins_are_black(row, offsets)
-    spec above = colors
-    spec partner = if y > 0 { frame.rows[y - 1] } else { row }
     table = tables[Int(row.is_flipped)]
+    spec work = Work { table, offsets, phase: row.phase(), is_comb: true, above: colors }
     repeats = find_repeats(row)
     edit line = rgba[y * picture.row_size..(y + 1) * picture.row_size]
     if filter is :comb and row.has_burst and has_color_above {
       separate(table, offsets, repeats, row.phase(), true, edit colors, edit parts)
-      proof row_is_ready(
-        row,
-        partner,
-        offsets,
-        true,
-        above,
-        colors,
-        parts,
-        repeats,
-        repeats_above,
-        Strips { bits: repeats.bits & repeats_above.bits },
-      )
+      proof row_is_ready(work, row, frame.rows[y - 1], colors, parts, repeats, repeats_above)
       parts.draw(true, Strips { bits: repeats.bits & repeats_above.bits }, edit line)
     } else {
       separate(table, offsets, repeats, row.phase(), false, edit colors, edit parts)
-      proof row_is_ready(row, row, offsets, false, above, colors, parts, repeats, repeats, repeats)
+      proof row_is_ready(Work { ..work, is_comb: false }, row, row, colors, parts, repeats, repeats)
       parts.draw(row.has_burst, repeats, edit line)
     }
 

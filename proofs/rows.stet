@@ -19,26 +19,18 @@ spec fn are_colors(colors: RowColors, row: Row) -> Bool {
   }
 }
 
+// Once a row is separated, painting it gives the model's pixels, even where a strip is copied.
 proof fn row_is_ready(
+  work: Work,
   row: Row,
   partner: Row,
-  offsets: Offsets,
-  is_comb: Bool,
-  above: RowColors,
   colors: RowColors,
   parts: Planes,
   repeats: Strips,
   partner_repeats: Strips,
-  copies: Strips,
 ) {
-  spec work = Work {
-    table: tables[Int(row.is_flipped)],
-    offsets,
-    phase: row.phase(),
-    is_comb,
-    above,
-  }
-
+  spec offsets = work.offsets
+  spec copies = Strips { bits: repeats.bits & partner_repeats.bits }
   spec drawing = Drawing {
     line: model.line_of(row),
     partner: model.line_of(partner),
@@ -46,12 +38,11 @@ proof fn row_is_ready(
   }
 
   require are_offsets(offsets, row)
-  require if is_comb { are_colors(above, partner) } else { partner == row }
+  require work.table == tables[Int(row.is_flipped)], work.phase == row.phase()
+  require if work.is_comb { are_colors(work.above, partner) } else { partner == row }
   require work.is_mixed(colors, parts, 0, margin, margin + console.width + 1)
   require work.is_mixed(colors, parts, 1, margin - 1, margin + console.width)
-  require repeats_at(row, repeats),
-    repeats_at(partner, partner_repeats),
-    copies.bits == repeats.bits & partner_repeats.bits
+  require repeats_at(row, repeats), repeats_at(partner, partner_repeats)
 
   claim are_colors(colors, row)
   claim parts.repeat_at(row.has_burst, copies)
