@@ -41,7 +41,7 @@ pub fn scans_without_pulses(take set: Television, first: [u8], rest: [u8], frame
 }
 
 // Whatever a set was showing, it follows a console's 21st frame and all that come after it. It's
-// then locked, and has the picture that a new set would.
+// then locked, is back on the table-driven path, and has the picture that a new set would.
 pub fn locks_on_again(take set: Television, frames: [Frame], last: Frame) -> Bool {
   require frames.size >= 20
   claim result
@@ -59,5 +59,5 @@ pub fn locks_on_again(take set: Television, frames: [Frame], last: Frame) -> Boo
   set.receive(last.encode())
   fresh.receive(last.encode())
   proof model.has_one_picture(set.picture.rgba, fresh.picture.rgba, last, set.filter)
-  set.is_locked() and set.picture == fresh.picture
+  set.is_locked() and set.is_in_step() and set.picture == fresh.picture
 }

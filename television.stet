@@ -46,6 +46,8 @@ spec fn Television.has_gray_rows(self, beam: Beam, samples: [u8]) -> Bool {
 
 // Returns a set with a black screen, which is in step with a console that starts at the same time.
 pub fn Television.new(filter: Filter = :notch) -> Television {
+  claim result.is_in_step()
+
   Television { filter, picture: Picture.black(), beam: Beam.new() }
 }
 
@@ -68,6 +70,11 @@ pub fn Television.watch(edit self, frame: Frame) {
     every y, row in frame.rows { row.has_burst or scanning.is_gray_row(@picture.rgba, y) }
   }
 
+  // A set that's on the table-driven path stays there, and shows the whole frame.
+  claim if (old self).is_in_step() {
+    @is_in_step() and model.has_rows(@picture.rgba, frame, @filter, picture.height)
+  }
+
   // Until then, its lines or its frames straddle the console's, which the tables don't cover.
   if not @is_in_step() { return @plain_watch(frame) }
 
@@ -86,7 +93,7 @@ fn Television.plain_watch(edit self, frame: Frame) { @receive(frame.encode()) }
 
 // Returns whether a console's frame that came next would be scanned from its first line. A line is
 // only scanned once the next has begun, so a set that has followed a frame still holds its last.
-fn Television.is_in_step(self) -> Bool {
+internal fn Television.is_in_step(self) -> Bool {
   (@beam == Beam.locked_at_last_line() and @pending == console.blank_line)
     or (@beam == Beam.new() and @pending.is_empty())
 }
