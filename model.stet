@@ -3,10 +3,11 @@
 //
 // A position, `at`, is a sample's place in a line's window.
 
-part proofs/model
+part proofs/looks, proofs/model
 
 import ./console { Frame, Row }
 import ./filters { ColorLine, Filter, Window }
+import ./palette
 import ./picture
 import ./signal
 

@@ -2,7 +2,9 @@
 // true.
 
 import ./console { Frame }
+import ./filters { Filter }
 import ./model
+import ./palette
 import ./scanning
 import ./television { Television }
 
@@ -60,4 +62,47 @@ pub fn locks_on_again(take set: Television, frames: [Frame], last: Frame) -> Boo
   fresh.receive(last.encode())
   proof model.has_one_picture(set.picture.rgba, fresh.picture.rgba, last, set.filter)
   set.is_locked() and set.is_in_step() and set.picture == fresh.picture
+}
+
+// A console pixel that has its own index for three pixels to each side, and above those, is shown
+// in its palette color.
+pub fn flat_areas_keep_their_color(
+  frame: Frame,
+  filter: Filter,
+  index: u8,
+  x: Int,
+  y: Int,
+) -> Bool {
+  require 3 <= x < 317, 0 <= y < 240, frame.rows[y].has_burst
+  require every row in max(y - 1, 0)..y + 1 {
+    every near in x - 3..x + 4 { frame.rows[row].pixels[near] == index }
+  }
+
+  claim result
+
+  var set = Television.new(filter)
+  set.watch(frame)
+  proof model.flat_pixels(model.drawing_of(frame, filter, y), index, x)
+  proof model.pixel_is_drawn(set.picture.rgba, frame, filter, 2 * x, y)
+  proof model.pixel_is_drawn(set.picture.rgba, frame, filter, 2 * x + 1, y)
+  color = palette.colors[index].rgb()
+  set.picture.pixel(2 * x, y) == color and set.picture.pixel(2 * x + 1, y) == color
+}
+
+// Under a notch, any two indexes that take turns along a row are shown as one color.
+pub fn dithering_melts(frame: Frame, x: Int, y: Int) -> Bool {
+  require 3 <= x < 316, 0 <= y < 240
+  require every near in x - 3..x + 3 {
+    frame.rows[y].pixels[near] == frame.rows[y].pixels[near + 2]
+  }
+
+  claim result
+
+  var set = Television.new(:notch)
+  set.watch(frame)
+  proof model.dithered_pixels(model.drawing_of(frame, :notch, y), x)
+  proof model.pixel_is_drawn(set.picture.rgba, frame, :notch, 2 * x, y)
+  proof model.pixel_is_drawn(set.picture.rgba, frame, :notch, 2 * x + 1, y)
+  proof model.pixel_is_drawn(set.picture.rgba, frame, :notch, 2 * x + 2, y)
+  set.picture.pixel(2 * x, y) == set.picture.pixel(2 * x + 1, y) == set.picture.pixel(2 * x + 2, y)
 }

@@ -7,3 +7,22 @@ test "a signal with a gap in it can be cut anywhere" (sizes: List<u8>, gap: u16)
   cuts: List<Size> = sizes.map(size => Size(size) * 7)
   expect cutting_makes_no_difference(Television.new(:comb), samples, cuts)
 }
+
+// These show that the other rules' conditions can be met.
+test "a set that's cut off in the middle of a frame keeps scanning, and then locks on again" {
+  frame = random_frame(1)
+  var set = Television.new(:comb)
+  set.receive(frame.encode()[..100_000])
+  expect scans_without_pulses(set, List.filled(932, u8(40)), List.filled(276 * 916, u8(255)), 1)
+  expect locks_on_again(set, List.filled(20, frame), random_frame(2))
+}
+
+test "the smallest flat area keeps its color, and the shortest dither melts" (a: u8, b: u8) {
+  var frame = random_frame(1)
+  for y in 9..=10 { frame.rows[y].pixels[..7].fill(a) }
+  frame.rows[10].has_burst = true
+  expect flat_areas_keep_their_color(frame, :comb, a, 3, 10)
+
+  frame.rows[20].pixels[312..].copy_from([a, b].repeat(4))
+  expect dithering_melts(frame, 315, 20)
+}

@@ -1,0 +1,94 @@
+// What the model makes of flat areas and dithers.
+
+part of model
+
+pub proof fn pixel_is_drawn(rgba: [u8], frame: Frame, filter: Filter, x: Int, y: Int) {
+  require has_rows(rgba, frame, filter, picture.height),
+    0 <= x < picture.width,
+    0 <= y < picture.height
+  claim every channel in 0..3 {
+    rgba[y * picture.row_size + 4 * x + channel] == drawing_of(frame, filter, y).byte(x, channel)
+  }
+
+  prove every channel in 0..3 {
+    row_of(rgba, y)[4 * x + channel] == drawing_of(frame, filter, y).byte(x, channel)
+  }
+}
+
+// The samples that reach console pixel x all carry one color.
+pub spec fn is_flat(line: ColorLine, color: palette.Color, x: Int) -> Bool {
+  every at in 2 * x..2 * x + 14 {
+    height(line.window, at)
+      == color.y + on_wave(color.u, line.phase, at) + on_wave(color.v, line.phase + 3, at)
+  }
+}
+
+pub proof fn flat_pixels(drawing: Drawing, index: u8, x: Int) {
+  spec flat = palette.colors[index]
+
+  require x >= 0,
+    drawing.has_color,
+    is_flat(drawing.line, flat, x),
+    is_flat(drawing.partner, flat, x)
+
+  claim every half in 0..2 {
+    drawing.byte(2 * x + half, 0) == flat.rgb().red
+      and drawing.byte(2 * x + half, 1) == flat.rgb().green
+      and drawing.byte(2 * x + half, 2) == flat.rgb().blue
+  }
+
+  prove every at in 2 * x + 5..2 * x + 9 {
+    drawing.u(at) == 32 * flat.u
+      and drawing.v(at) == 32 * flat.v
+      and drawing.luma(at) == 32 * flat.y
+  } by {
+    flat_color(drawing.line, flat, x, at)
+    flat_color(drawing.partner, flat, x, at)
+  }
+}
+
+proof fn flat_color(line: ColorLine, flat: palette.Color, x: Int, at: Int) {
+  require x >= 0, is_flat(line, flat, x), 2 * x + 5 <= at < 2 * x + 9
+  claim color(line.window, line.phase, at) == 16 * flat.u
+    and color(line.window, line.phase + 3, at) == 16 * flat.v
+
+  cases (line.phase + at) % 4
+}
+
+// Samples that repeat with the wave have a steady color, and softening evens out the rest.
+pub proof fn dithered_pixels(drawing: Drawing, x: Int) {
+  spec window = drawing.line.window
+
+  require x >= 0, drawing.partner == drawing.line
+  require every at in 2 * x..2 * x + 12 { height(window, at) == height(window, at + 4) }
+
+  claim drawing.repeats(2 * x + 1, 1) and drawing.repeats(2 * x + 2, 1)
+
+  prove every at in 2 * x + 5..2 * x + 9 {
+    drawing.u(at) == drawing.u(at + 1) and drawing.v(at) == drawing.v(at + 1)
+  } by {
+    steady_color(window, drawing.line.phase, at)
+    steady_color(window, drawing.line.phase + 3, at)
+  }
+
+  prove every at in 2 * x + 5..2 * x + 8 { drawing.luma(at) == drawing.luma(at + 2) } by {
+    steady_color(window, drawing.line.phase, at)
+    steady_color(window, drawing.line.phase + 3, at)
+  }
+}
+
+proof fn steady_color(window: Window, phase: Int, at: Int) {
+  require phase >= 0,
+    at >= 5,
+    every near in at - 5..at + 3 { height(window, near) == height(window, near + 4) }
+  claim color(window, phase, at) == color(window, phase, at + 1)
+  claim color(window, phase, at)
+    == 8 * (
+      product(window, phase, at) + product(window, phase, at + 1) + product(window, phase, at + 2)
+        + product(window, phase, at + 3)
+    )
+
+  prove every near in at - 5..at + 3 {
+    product(window, phase, near) == product(window, phase, near + 4)
+  }
+}
