@@ -144,7 +144,7 @@ inline fn separate(
   for strip in 0..planes.strips_per_row {
     invariant is_group(left, table, offsets, margin + strip * lanes - 2)
     invariant work.is_mixed(colors, parts, 0, margin, margin + strip * lanes)
-    invariant work.is_mixed(colors, parts, 1, margin - 1, margin + strip * lanes)
+      and work.is_mixed(colors, parts, 1, margin - 1, margin + strip * lanes)
     invariant work.is_waiting(colors, margin + strip * lanes)
 
     proof if repeats.has(strip) { sums_repeat(table, offsets, strip, sums, left) }

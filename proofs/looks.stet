@@ -43,7 +43,7 @@ pub proof fn flat_pixels(drawing: Drawing, index: u8, x: Int) {
       and drawing.luma(at) == 32 * flat.y
   } by {
     flat_color(drawing.line, flat, x, at)
-    flat_color(drawing.partner, flat, x, at)
+    flat_color(drawing.partner, flat, x, at)  // A comb averages two lines of the same color.
   }
 }
 
@@ -51,8 +51,6 @@ proof fn flat_color(line: ColorLine, flat: palette.Color, x: Int, at: Int) {
   require x >= 0, is_flat(line, flat, x), 2 * x + 5 <= at < 2 * x + 9
   claim color(line.window, line.phase, at) == 16 * flat.u
     and color(line.window, line.phase + 3, at) == 16 * flat.v
-
-  cases (line.phase + at) % 4
 }
 
 // Samples that repeat with the wave have a steady color, and softening evens out the rest.
@@ -87,8 +85,4 @@ proof fn steady_color(window: Window, phase: Int, at: Int) {
       product(window, phase, at) + product(window, phase, at + 1) + product(window, phase, at + 2)
         + product(window, phase, at + 3)
     )
-
-  prove every near in at - 5..at + 3 {
-    product(window, phase, near) == product(window, phase, near + 4)
-  }
 }

@@ -73,8 +73,8 @@ proof fn row_is_ready(
   prove every x in 2 * lanes..picture.width {
     if copies.has(x / (2 * lanes)) { drawing.repeats(x, 2 * lanes) }
   } by {
-    line_repeats(row, repeats, x)
-    line_repeats(partner, partner_repeats, x)  // A comb's copy needs the row above to repeat too.
+    line_repeats(row, repeats, x)              // A strip is copied only if it repeats in this row,
+    line_repeats(partner, partner_repeats, x)  // and under a comb, in the row above too.
     model.same_samples_same_pixel(drawing, x, 2 * lanes)
   }
 }
