@@ -104,5 +104,6 @@ pub fn dithering_melts(frame: Frame, x: Int, y: Int) -> Bool {
   proof model.pixel_is_drawn(set.picture.rgba, frame, :notch, 2 * x, y)
   proof model.pixel_is_drawn(set.picture.rgba, frame, :notch, 2 * x + 1, y)
   proof model.pixel_is_drawn(set.picture.rgba, frame, :notch, 2 * x + 2, y)
-  set.picture.pixel(2 * x, y) == set.picture.pixel(2 * x + 1, y) == set.picture.pixel(2 * x + 2, y)
+  proof model.pixel_is_drawn(set.picture.rgba, frame, :notch, 2 * x + 3, y)
+  every next in 2 * x + 1..2 * x + 4 { set.picture.pixel(next, y) == set.picture.pixel(2 * x, y) }
 }

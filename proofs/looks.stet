@@ -60,16 +60,16 @@ pub proof fn dithered_pixels(drawing: Drawing, x: Int) {
   require x >= 0, drawing.partner == drawing.line
   require every at in 2 * x..2 * x + 12 { height(window, at) == height(window, at + 4) }
 
-  claim drawing.repeats(2 * x + 1, 1) and drawing.repeats(2 * x + 2, 1)
+  claim every next in 2 * x + 1..2 * x + 4 { drawing.repeats(next, 1) }
 
-  prove every at in 2 * x + 5..2 * x + 9 {
+  prove every at in 2 * x + 5..2 * x + 10 {
     drawing.u(at) == drawing.u(at + 1) and drawing.v(at) == drawing.v(at + 1)
   } by {
     steady_color(window, drawing.line.phase, at)
     steady_color(window, drawing.line.phase + 3, at)
   }
 
-  prove every at in 2 * x + 5..2 * x + 8 { drawing.luma(at) == drawing.luma(at + 2) } by {
+  prove every at in 2 * x + 5..2 * x + 9 { drawing.luma(at) == drawing.luma(at + 2) } by {
     steady_color(window, drawing.line.phase, at)
     steady_color(window, drawing.line.phase + 3, at)
   }
