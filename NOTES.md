@@ -3,6 +3,7 @@
 ## Open questions about the spec
 - The spec gives no numbers, so the frame's size, the palette, the signal's timing and the filters' weights are all invented here.
 - A color reference is found by its distance from the line's timing pulse. So a line whose pulse is missing counts as having no reference, and is gray too. Otherwise a drifting set would take part of the picture for a reference. Is that what's wanted?
+- Does sixty frames a second have to hold as JavaScript, or is Wasm enough? In JavaScript, a clean frame takes most of its time, and a signal with odd phases, or one that comes a sample at a time, takes slightly more than all of it. Scalar code under `has_vectors()` could mend that, but a program that adds the package would then get it natively too, in every build but a release.
 
 ## Rules that must always hold
 1. The table-driven path gives me exactly the pixels that filtering sample by sample does, whatever the set was shown before.
@@ -15,6 +16,7 @@
 
 ## Other rules that a user would notice
 - The screen is never cleared. A row keeps its pixels until the beam next passes over it, so in the middle of a scan the picture has parts of two frames.
+- `frames_scanned` stops at the largest Int.
 - A line is scanned only once 932 samples from its start have arrived. A whole frame's picture is still complete when its last sample has, since the frame ends with blank lines.
 - A new set is in step with a console that starts when it does, so its first picture is steady.
 - The set catches the next pulse after up to ten missing ones. After more, the picture leans until the beam has drifted all the way around, and if it has missed the start of a frame, the picture rolls.

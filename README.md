@@ -60,30 +60,41 @@ A frame has 262 lines of 912 samples. Pulses are at level 0, black at 80 and whi
 - **Pixels.** Red, green and blue are twice `y + 1.25v`, `y - 0.5u - 0.75v` and `y + 2u`. It's all done in integers, and rounded once.
 
 ## Speed
-Sixty frames a second allows 16.7 ms for each. These are a frame's times on one core of a shared 2.1 GHz Xeon with AVX-512, for noise in all 256 colors, through either filter. To measure your own, run `stet build bench/main.stet -o tmp/bench && tmp/bench`.
+Sixty frames a second allows 16.7 ms for each. These are a frame's times on one core of a shared Xeon, for noise in all 256 colors, through either filter. Wasm and JavaScript ran in node 22. To measure your own, run test/pace.sh.
 
-| | A frame takes |
-|-|-|
-| `watch` | 0.09 ms, and less where there are flat areas, dithers or runs of one tile |
-| `encode` | 0.02 ms |
-| `receive` | 0.07 ms |
-| `receive`, if every line's pulse is moved by an odd number of samples | 0.6 ms |
-| `receive`, one sample at a time | 2.2 ms |
+| | AVX-512 | AVX2 | Wasm | JavaScript |
+|-|-|-|-|-|
+| `watch` | 0.07 ms | 0.1 ms | 0.8 ms | 13 ms |
+| `encode` and `receive` | 0.07 ms | 0.1 ms | 0.6 ms | 10 ms |
+| The same, if every line's pulse is moved by an odd number of samples | 0.4 ms | 0.4 ms | 0.8 ms | 17 ms |
+| The same, one sample at a time | 1.2 ms | 1.3 ms | 2.6 ms | 18 ms |
 
-bench/game.stet plays ten minutes of a game, with some noise and breaks in the signal, and reads every picture back. That takes 3.4 s and 1.6 MB, or 5.2 s with only AVX2.
+**In a browser or in node, build as Wasm.** JavaScript has no vector instructions, so it leaves little of a frame's time for your own work, and in the last two cases it falls behind.
+
+`watch` takes less where there are flat areas, dithers or runs of one tile. bench/main.stet times each call more finely. bench/game.stet plays ten minutes of a game, with some noise and breaks in the signal, and reads every picture back. That takes 2.4 s and 1.6 MB, or 3.4 s with only AVX2.
 
 ## What's proved
-- No frame or signal can make an index, a shift or a sum go wrong, short of overflowing the count of frames. That leaves out the 16-bit sums of `watch`'s tables, which are allowed to wrap along the way, and are tested. The coordinates that you give `pixel`, and the arguments of `color_index`, are checked at run time.
-- The set finds no color reference on a line that's flat where its burst should be, or that no pulse started. A row that's drawn without a reference is gray. Passing the first result on to the drawing is only tested, and so are the gray rows of `watch`.
-- Whatever the signal, a scan takes 840 to 916 samples, and a frame isn't cut short before the bottom of the picture. While no sample is below 40, the beam keeps its own pace of 916 samples and 276 lines, and isn't locked.
-- Whatever a row holds, its line has no sample below 40 outside its own pulse.
-- A frame's signal always has the same size, and `from_indexes` refuses exactly the wrong sizes.
+These hold for every frame and signal, and whatever the set was shown before.
+
+- **`watch` does exactly what `receive(frame.encode())` does.** It gives the same pixels and leaves the same set. That covers the strips that it copies, and its 16-bit sums. It rests on the tables' entries, each of which is checked when the package is built. A new set is on the table-driven path, and `watch` keeps it there.
+- **`receive` follows "The signal and the set", above,** to the last byte of the picture, and its vector code gives what the plain filters do. The proof is against that section as it's written out in model.stet (pixels), timing.stet (the beam) and scanning.stet (the whole set).
+- **It makes no difference how a signal is cut into pieces.**
+- **A line with no color reference is gray,** through `receive` or `watch`, until the beam next draws that row. That's a line that no pulse started, or whose burst has less than half its strength along both the cosine and the sine, as any that spans under 32 levels does. On the table-driven path, it's each row without `has_burst`.
+- **With no pulses, the set keeps its own pace.** Once 932 samples have come with none below 40, and for as long as that lasts, each 276 lines of 916 samples finish one more picture, and the set isn't locked. Whatever the signal, a scan takes 872 to 916 samples, and a frame isn't cut short before the bottom of the picture.
+- **The set locks on again.** Given a console's frames one after another, by the 21st whole one it's locked, is back on the table-driven path, and shows what a new set would. That's proved of a signal that's just as `encode` made it, and not of a noisy one.
+- **Nothing that you draw looks like a pulse.** `encode` lays out each line as described above, and its vector code gives what the plain version does. No sample is below 40 outside its line's own pulse.
+- **A flat area keeps its palette color, and dithering melts,** on a set that's in step. A pixel is shown in its `color_of` if its row has a burst, and its index goes on for three pixels to each side, in that row and the one above. Under a notch, two indexes that take turns along a row are shown as one color, apart from three pixels at each end.
+- **Nothing can crash the set or hang it.** `watch` and `receive` always return, short of running out of memory, and no index, shift or sum in the package can go wrong. `from_indexes` refuses exactly the wrong sizes.
+
+proved.stet has the rules that take several calls to state, and proofs/ has the lemmas.
+
+## What's checked as it runs
+The coordinates that you give `pixel`, and the arguments of `color_index`. `stet add` also mentions two calls of `panic`, which can only run while the package's tables are built.
 
 ## What's only tested
-- `watch` gives the same pixels, and leaves the same set, as `receive`. That's compared on random frames, on every palette index alone, on rows that nearly repeat, and after breaks in the signal. Another test works out the worst row for the tables' 16-bit sums, and shows that it fits.
-- The vector code in `receive` and `encode` gives what the plain versions beside it do. That's compared on random lines and rows, at every phase, and on the widest swings.
-- `receive` agrees with a plain model of the section above, on a sample of each row's pixels, for clean, noisy and spliced signals and for static. It makes no difference how a signal is cut up.
-- The set locks on within 22 frames, wherever it joins a signal.
-- Flat areas keep their palette colors, stripes turn into false colors, and dithering melts.
-
-Speed is measured by the benchmarks, and no test checks it.
+- The palette's own colors, and the levels that carry them. The proofs take the palette as it is.
+- That the three files of the model say what this page does. A second plain model, which shares no code with the package, is compared with `receive` on a sample of each row's pixels, for clean, noisy and spliced signals and for static.
+- That stripes turn into false colors, and what a comb or an alternating wave makes of stripes and checkerboards.
+- That noise which stays clear of the threshold doesn't move the beam, and that it catches the next pulse after up to ten missing ones.
+- Which pixel `from_indexes` puts where, and which rows `alternate_wave` flips.
+- Sixty frames a second. test/pace.sh fails if a native or Wasm build takes over 16.7 ms on any row of the table above. It prints JavaScript's times, but doesn't check them. It also checks that all four builds draw the same pictures of that noise.
