@@ -75,3 +75,10 @@ test "the set locks on again after a break in the signal" {
   for _ in 0..5 { set.receive(samples) }
   expect set.is_locked() and set.picture == shown(samples)
 }
+
+// At each of these, an ordinary pulse comes just where a long one would still be low.
+test "a new set that's tuned in to the middle of a frame isn't locked before the next one" {
+  var set = Television.new()
+  set.receive(random_frame(3).encode()[100 * 912 + each(752, 780, 800)..])
+  expect not set.is_locked()
+}
