@@ -7,6 +7,7 @@ import ./model
 import ./palette
 import ./scanning
 import ./television { Television }
+import ./timing
 
 // Any set ends up the same, whether it gets a signal whole or in pieces of any sizes.
 pub fn cutting_makes_no_difference(set: Television, samples: [u8], sizes: [Size]) -> Bool {
@@ -40,6 +41,17 @@ pub fn scans_without_pulses(take set: Television, first: [u8], rest: [u8], frame
   count = set.frames_scanned
   set.receive(rest)
   not set.is_locked() and set.frames_scanned == count.saturating_add(frames)
+}
+
+// Only a long pulse says where a frame starts, so a new set isn't locked until it's had one.
+pub fn needs_a_long_pulse_to_lock(filter: Filter, samples: [u8]) -> Bool {
+  proved require every at in 0..samples.size { not timing.is_long_pulse(samples, at) }
+  claim result
+
+  var set = Television.new(filter)
+  proof scanning.stays_unlocked(set.state(), set.held() + samples)
+  set.receive(samples)
+  not set.is_locked()
 }
 
 // Whatever a set was showing, it follows a console's 21st frame and all that come after it. It's

@@ -14,6 +14,11 @@ pub spec fn is_pulse(samples: [u8], at: Int) -> Bool {
   at > 0 and is_low(samples, at) and samples[at - 1] >= 40
 }
 
+// A long pulse is one that's still low 160 samples after its start.
+pub spec fn is_long_pulse(samples: [u8], at: Int) -> Bool {
+  is_low(samples, at) and is_low(samples, at + 160)
+}
+
 // The first pulse that's near enough to the end of the line to cut it short.
 pub spec fn next_pulse(line: [u8]) -> Size? {
   opaque

@@ -101,3 +101,18 @@ proof fn counts_lines(state: State, frame: Frame, k: Int) {
     counts_lines(state.after_line(from_line(frame, k)[..lookahead]), frame, k + 1)
   }
 }
+
+// Nothing but a long pulse gives the beam the start of a frame.
+pub proof fn stays_unlocked(state: State, samples: [u8]) {
+  require not state.beam.has_frame_lock
+  require every at in 0..samples.size { not timing.is_long_pulse(samples, at) }
+  claim not state.after(samples).beam.has_frame_lock
+
+  decreases samples.size
+
+  if samples.size >= lookahead {
+    spec line = samples[..lookahead]
+    prove not timing.is_long_pulse(samples, 0)
+    stays_unlocked(state.after_line(line), samples[timing.line_size(line)..])
+  }
+}
