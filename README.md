@@ -82,6 +82,7 @@ These hold for every frame and signal, and whatever the set was shown before.
 - **A line with no color reference is gray,** through `receive` or `watch`, until the beam next draws that row. That's a line that no pulse started, or whose burst has less than half its strength along both the cosine and the sine, as any that spans under 32 levels does. On the table-driven path, it's each row without `has_burst`.
 - **With no pulses, the set keeps its own pace.** Once 932 samples have come with none below 40, and for as long as that lasts, each 276 lines of 916 samples finish one more picture, and the set isn't locked. Whatever the signal, a scan takes 872 to 916 samples, and a frame isn't cut short before the bottom of the picture.
 - **The set locks on again.** Given a console's frames one after another, by the 21st whole one it's locked, is back on the table-driven path, and shows what a new set would. That's proved of a signal that's just as `encode` made it, and not of a noisy one.
+- **A new set isn't locked until it has had a long pulse,** wherever it joins the signal.
 - **Nothing that you draw looks like a pulse.** `encode` lays out each line as described above, and its vector code gives what the plain version does. No sample is below 40 outside its line's own pulse.
 - **A flat area keeps its palette color, and dithering melts,** on a set that's in step. A pixel is shown in its `color_of` if its row has a burst, and its index goes on for three pixels to each side, in that row and the one above. Under a notch, two indexes that take turns along a row are shown as one color, apart from three pixels at each end.
 - **Nothing can crash the set or hang it.** `watch` and `receive` always return, short of running out of memory, and no index, shift or sum in the package can go wrong. `from_indexes` refuses exactly the wrong sizes.

@@ -17,6 +17,10 @@ test "a set that's cut off in the middle of a frame keeps scanning, and then loc
   expect locks_on_again(set, List.filled(20, frame), random_frame(2))
 }
 
+test "the ordinary lines of a frame have no long pulse" {
+  expect needs_a_long_pulse_to_lock(:notch, random_frame(1).encode()[3 * 912 + 780..60 * 912])
+}
+
 test "the smallest flat area keeps its color, and the shortest dither melts" (a: u8, b: u8) {
   var frame = random_frame(1)
   for y in 9..=10 { frame.rows[y].pixels[..7].fill(a) }

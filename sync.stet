@@ -77,9 +77,10 @@ pub simd fn Beam.scan(edit self, samples: [u8]) -> Scan {
   claim (result.burst is none) == (not old @is_at_pulse or timing.has_weak_burst(line))
 
   // The burst and the long pulse are found by their distance from the line's start. If that wasn't
-  // a pulse, anything might be in their places.
+  // a pulse, anything might be in their places. A new beam only supposes that it's at one, so a
+  // long pulse has to be low at the start too.
   burst = if @is_at_pulse { find_burst(samples) } else { none }
-  has_long_pulse = @is_at_pulse and is_low(samples, long_pulse_probe)
+  has_long_pulse = @is_at_pulse and is_low(samples, 0) and is_low(samples, long_pulse_probe)
 
   if has_long_pulse and @lines_scanned >= min_frame_lines {
     (@lines_scanned, @has_frame_lock) = (0, true)

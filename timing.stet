@@ -64,7 +64,7 @@ pub spec data Beam { lines: Int, is_at_pulse: Bool, has_frame_lock: Bool }
 // The beam once it has scanned a line.
 pub spec fn Beam.after(self, line: [u8]) -> Beam {
   is_at_pulse = next_pulse(line) is not none
-  if @is_at_pulse and is_low(line, 160) and @lines >= 259 {
+  if @is_at_pulse and is_long_pulse(line, 0) and @lines >= 259 {
     Beam { lines: 1, is_at_pulse, has_frame_lock: true }
   } else if @lines == 276 {
     Beam { lines: 1, is_at_pulse, has_frame_lock: false }
@@ -104,7 +104,7 @@ pub spec fn Beam.ends_without_color(self, samples: [u8], y: Int, so_far: Bool) -
 
 // No pulse ends a line of this signal, and the one that may have started it isn't long.
 pub spec fn Beam.finds_no_pulse(self, samples: [u8]) -> Bool {
-  not (@is_at_pulse and is_low(samples, 160))
+  not (@is_at_pulse and is_long_pulse(samples, 0))
     and every at in 872..samples.size { not is_pulse(samples, at) }
 }
 

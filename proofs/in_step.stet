@@ -16,7 +16,7 @@ proof fn console_line(frame: Frame, k: Int) {
   require 0 <= k < 261
 
   claim timing.next_pulse(line) == 912
-  claim timing.is_low(line, 160) == (k < 3)
+  claim timing.is_long_pulse(line, 0) == (k < 3)
   claim every at in 0..912 { line[at] == frame.level_at(k, at) }
 
   prove every at in 0..lookahead {
@@ -117,7 +117,7 @@ proof fn leaves_the_last_line(state: State, frame: Frame, k: Int) {
 proof fn passes_the_held_line(state: State, frame: Frame) {
   spec all = console.blank_line[..] + frame.signal()
   spec line = all[..lookahead]
-  claim timing.next_pulse(line) == 912 and not timing.is_low(line, 160)
+  claim timing.next_pulse(line) == 912 and not timing.is_long_pulse(line, 0)
   claim state.after(all) == state.after_line(line).after(frame.signal())
   claim leftover(all) == leftover(frame.signal())
 }

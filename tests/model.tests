@@ -27,9 +27,8 @@ fn find_crest(samples: [u8], start: Int) -> Int? {
 fn scan(samples: [u8]) -> List<Line> {
   var lines = List<Line>(), start = 0, number = 262, is_at_pulse = true
   while start + 932 <= samples.size {
-    if number == 276 or (number >= 259 and is_at_pulse and is_low(samples, start + 160)) {
-      number = 0
-    }
+    is_long = is_at_pulse and is_low(samples, start) and is_low(samples, start + 160)
+    if number == 276 or (number >= 259 and is_long) { number = 0 }
 
     crest = if is_at_pulse { find_crest(samples, start) } else { none }
     lines.push(Line { start, row: number - 19, crest })
