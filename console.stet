@@ -103,15 +103,11 @@ internal spec fn Frame.signal(self) -> List<u8> {
     .map(at => @level_at(at / samples_per_line, at % samples_per_line))
 }
 
-// The level at each sample of each line.
+// The level at each sample of each line. This and `Row.level_at` have README.md's numbers and not
+// the code's constants, so that a slip in one of those breaks a proof.
 internal spec fn Frame.level_at(self, line: Int, at: Int) -> u8 {
-  if @rows.get(line - signal.first_picture_line) is some(row) {
-    row.level_at(at)
-  } else if at < signal.pulse_size_of(line) {
-    signal.pulse_level
-  } else {
-    signal.black_level
-  }
+  if @rows.get(line - 19) is some(row) { return row.level_at(at) }
+  if at < signal.pulse_size_of(line) { 0 } else { 80 }
 }
 
 internal type Line = [u8; samples_per_line]
@@ -128,16 +124,15 @@ internal fn Row.phase(self) -> Phase {
 
 // The level at each sample of a row's line.
 internal spec fn Row.level_at(self, at: Int) -> u8 {
-  x = at - signal.picture_start
-  quarter = (at + @phase()) % 4
-  if at < signal.pulse_size {
-    signal.pulse_level
-  } else if @has_burst and signal.burst_start <= at < signal.burst_start + signal.burst_size {
-    u8(signal.black_level + signal.burst_amplitude * signal.cosine[quarter])
-  } else if 0 <= x < signal.picture_size {
-    palette.level(@pixels[x / 2], quarter)
+  quarter = (at + if @is_flipped { 2 } else { 0 }) % 4
+  if at < 64 {
+    0
+  } else if @has_burst and 76 <= at < 140 {
+    u8(80 + 32 * signal.cosine[quarter])
+  } else if 200 <= at < 840 {
+    palette.level(@pixels[(at - 200) / 2], quarter)
   } else {
-    signal.black_level
+    80
   }
 }
 

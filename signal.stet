@@ -35,7 +35,7 @@ pub const picture_lines = 240
 pub const samples_per_frame = samples_per_line * lines_per_frame
 
 pub spec fn pulse_size_of(line: Int) -> Int {
-  if line % lines_per_frame < long_pulse_lines { long_pulse_size } else { pulse_size }
+  if line % 262 < 3 { 848 } else { 64 }
 }
 
 // These are frames from their start, and a sample is low only in its line's pulse.
