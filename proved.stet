@@ -4,7 +4,7 @@
 import ./console { Frame }
 import ./filters { Filter }
 import ./model
-import ./palette
+import ./oldtv
 import ./scanning
 import ./television { Television }
 import ./timing
@@ -97,7 +97,7 @@ pub fn flat_areas_keep_their_color(
   proof model.flat_pixels(model.drawing_of(frame, filter, y), index, x)
   proof model.pixel_is_drawn(set.picture.rgba, frame, filter, 2 * x, y)
   proof model.pixel_is_drawn(set.picture.rgba, frame, filter, 2 * x + 1, y)
-  color = palette.colors[index].rgb()
+  color = oldtv.color_of(index)
   set.picture.pixel(2 * x, y) == color and set.picture.pixel(2 * x + 1, y) == color
 }
 

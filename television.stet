@@ -75,6 +75,9 @@ pub fn Television.watch(edit self, frame: Frame) {
     @is_in_step() and model.has_rows(@picture.rgba, frame, @filter, picture.height)
   }
 
+  // Falling back would give the same pixels, so this says that it doesn't.
+  claim if (old self).is_in_step() { Television.receive never called }
+
   // Until then, its lines or its frames straddle the console's, which the tables don't cover.
   if not @is_in_step() { return @plain_watch(frame) }
 
