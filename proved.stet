@@ -119,3 +119,23 @@ pub fn dithering_melts(frame: Frame, x: Int, y: Int) -> Bool {
   proof model.pixel_is_drawn(set.picture.rgba, frame, :notch, 2 * x + 3, y)
   every next in 2 * x + 1..2 * x + 4 { set.picture.pixel(next, y) == set.picture.pixel(2 * x, y) }
 }
+
+// Under a notch, any two grays that take turns along a row are shown as a color that isn't gray.
+pub fn stripes_turn_into_colors(frame: Frame, first: u8, second: u8, x: Int, y: Int) -> Bool {
+  require 3 <= x < 317, 0 <= y < 240, frame.rows[y].has_burst
+  require first < 16, second < 16, first != second
+  require every near in x - 3..x + 4 {
+    frame.rows[y].pixels[near] == if near % 2 == 0 { first } else { second }
+  }
+
+  claim result
+
+  var set = Television.new(:notch)
+  set.watch(frame)
+  proof model.striped_pixels(frame, first, second, x, y)
+  proof model.pixel_is_drawn(set.picture.rgba, frame, :notch, 2 * x, y)
+  proof model.pixel_is_drawn(set.picture.rgba, frame, :notch, 2 * x + 1, y)
+  every at in 2 * x..2 * x + 2 {
+    set.picture.pixel(at, y).red != set.picture.pixel(at, y).green
+  }
+}

@@ -30,3 +30,11 @@ test "the smallest flat area keeps its color, and the shortest dither melts" (a:
   frame.rows[20].pixels[312..].copy_from([a, b].repeat(4))
   expect dithering_melts(frame, 315, 20)
 }
+
+test "the shortest run of the faintest stripes has a color" {
+  (first, second) = each<(u8, u8)>((0, 1), (15, 14))
+  var frame = random_frame(1)
+  frame.rows[0].pixels[..8].copy_from([first, second].repeat(4))
+  frame.rows[0].has_burst = true
+  expect stripes_turn_into_colors(frame, first, second, 3, 0)
+}

@@ -86,3 +86,28 @@ proof fn steady_color(window: Window, phase: Int, at: Int) {
         + product(window, phase, at + 3)
     )
 }
+
+// Gray stripes make just the signal that a flat color would.
+pub proof fn striped_pixels(frame: Frame, first: u8, second: u8, x: Int, y: Int) {
+  spec drawing = drawing_of(frame, :notch, y)
+
+  require 3 <= x < 317, 0 <= y < 240, frame.rows[y].has_burst
+  require first < 16, second < 16, first != second
+  require every near in x - 3..x + 4 {
+    frame.rows[y].pixels[near] == if near % 2 == 0 { first } else { second }
+  }
+
+  claim every half in 0..2 {
+    drawing.byte(2 * x + half, 0) != drawing.byte(2 * x + half, 1)
+  }
+
+  spec (a, b) = (Int(palette.colors[first].y), Int(palette.colors[second].y))
+  spec swing = if frame.rows[y].is_flipped { b - a } else { a - b }
+  prove every at in 2 * x..2 * x + 14 {
+    height(drawing.line.window, at) == if (at + 2) % 4 < 2 { a } else { b }
+  }
+
+  prove every at in 2 * x + 5..2 * x + 9 {
+    drawing.u(at) == 16 * swing and drawing.v(at) == 16 * swing and drawing.luma(at) == 16 * (a + b)
+  }
+}
