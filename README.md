@@ -86,7 +86,8 @@ These hold for every frame and signal, and whatever the set was shown before.
 - **Nothing that you draw looks like a pulse.** `encode` lays out each line as described above, and its vector code gives what the plain version does. No sample is below 40 outside its line's own pulse.
 - **A flat area keeps its palette color, and dithering melts,** on a set that's in step. A pixel is shown in its `color_of` if its row has a burst, and its index goes on for three pixels to each side, in that row and the one above. Under a notch, two indexes that take turns along a row are shown as one color, apart from three pixels at each end.
 - **Fine stripes turn into false colors,** on a set that's in step. Under a notch, two different grays that take turns along a row with a burst aren't shown as gray, apart from three pixels at each end.
-- **Nothing can crash the set or hang it.** `watch` and `receive` always return, short of running out of memory, and no index, shift or sum in the package can go wrong. `from_indexes` refuses exactly the wrong sizes.
+- **Nothing can crash the set or hang it.** `watch` and `receive` always return, short of running out of memory, and no index, shift or sum in the package can go wrong.
+- **`from_indexes` fills a frame row by row,** and refuses exactly the wrong sizes. `alternate_wave` flips the odd rows of an even frame and the even rows of an odd one, and changes nothing else.
 
 proved.stet has the rules that take several calls to state, and proofs/ has the lemmas.
 
@@ -98,5 +99,4 @@ The coordinates that you give `pixel`, and the arguments of `color_index`. `stet
 - That the three files of the model say what this page does. A second plain model, which shares no code with the package, is compared with `receive` on a sample of each row's pixels, for clean, noisy and spliced signals and for static.
 - Which color stripes or a dither turn into, and what a comb or an alternating wave makes of stripes and checkerboards.
 - That noise which stays clear of the threshold doesn't move the beam, and that it catches the next pulse after up to ten missing ones.
-- Which pixel `from_indexes` puts where, and which rows `alternate_wave` flips.
 - Sixty frames a second. test/pace.sh fails if a native or Wasm build takes over 16.7 ms on any row of the table above. It prints JavaScript's times, but doesn't check them. It also checks that all four builds draw the same pictures of that noise.

@@ -32,15 +32,23 @@ pub fn Frame.new() -> Frame { Frame { rows: List.filled(height, Row {}) } }
 // Makes a frame from its palette indexes, row by row from the top left.
 pub fn Frame.from_indexes(indexes: [u8]) -> Frame fails WrongSize {
   claim fails == (indexes.size != width * height)
+  claim if succeeds {
+    every y, row in result.rows { row.is_plain(indexes[y * width..(y + 1) * width]) }
+  }
 
   if indexes.size != width * height { fail WrongSize { size: indexes.size } }
   Frame { rows: rows_of(indexes) }
+}
+
+spec fn Row.is_plain(self, pixels: [u8]) -> Bool {
+  @pixels[..] == pixels and @has_burst and not @is_flipped
 }
 
 // This writes each row once, where filling in a black frame would write it twice.
 simd fn rows_of(indexes: [u8]) -> List<Row> {
   require indexes.size == width * height
   claim result.size == height
+  claim every y, row in result { row.is_plain(indexes[y * width..(y + 1) * width]) }
 
   simd512.enable()
   List.filled_by(height, y => {
@@ -56,6 +64,10 @@ simd fn rows_of(indexes: [u8]) -> List<Row> {
 // Flips every other row's color wave, as a broadcast does. That lets a comb filter tell upright
 // stripes from colors. If `frame_number` counts up, the dots on colored edges crawl.
 pub fn Frame.alternate_wave(edit self, frame_number: Int = 0) {
+  claim every y, row in @rows {
+    row == Row { ..(old @rows)[y], is_flipped: (y + frame_number) % 2 != 0 }
+  }
+
   for y in 0..height { @rows[y].is_flipped = y % 2 != frame_number.floor_mod(2) }
 }
 
