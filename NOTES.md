@@ -3,7 +3,7 @@
 ## Open questions about the spec
 - The spec gives no numbers, so the frame's size, the palette, the signal's timing and the filters' weights are all invented here.
 - A color reference is found by its distance from the line's timing pulse. So a line whose pulse is missing counts as having no reference, and is gray too. Otherwise a drifting set would take part of the picture for a reference. Is that what's wanted?
-- Does sixty frames a second have to hold as JavaScript, or is Wasm enough? In JavaScript, a clean frame takes most of its time, and a signal with odd phases, or one that comes a sample at a time, takes slightly more than all of it. Scalar code under `has_vectors()` could mend that, but a program that adds the package would then get it natively too, in every build but a release.
+- Does sixty frames a second have to hold as JavaScript, or is Wasm enough? In JavaScript, a whole frame takes up to two thirds of its time, and one that comes a sample at a time takes about all of it. Scalar code under `has_vectors()` could mend that, but a program that adds the package would then get it natively too, in every build but a release.
 
 ## Rules that must always hold
 1. The table-driven path gives me exactly the pixels that filtering sample by sample does, whatever the set was shown before.

@@ -64,12 +64,12 @@ Sixty frames a second allows 16.7 ms for each. These are a frame's times on one 
 
 | | AVX-512 | AVX2 | Wasm | JavaScript |
 |-|-|-|-|-|
-| `watch` | 0.07 ms | 0.1 ms | 0.8 ms | 13 ms |
-| `encode` and `receive` | 0.07 ms | 0.1 ms | 0.6 ms | 10 ms |
-| The same, if every line's pulse is moved by an odd number of samples | 0.4 ms | 0.4 ms | 0.8 ms | 17 ms |
-| The same, one sample at a time | 1.2 ms | 1.3 ms | 2.6 ms | 18 ms |
+| `watch` | 0.07 ms | 0.1 ms | 0.7 ms | 11 ms |
+| `encode` and `receive` | 0.07 ms | 0.1 ms | 0.5 ms | 8 ms |
+| The same, if every line's pulse is moved by an odd number of samples | 0.4 ms | 0.4 ms | 0.7 ms | 11 ms |
+| The same, one sample at a time | 1.1 ms | 1.2 ms | 2.3 ms | 15 to 17 ms |
 
-**In a browser or in node, build as Wasm.** JavaScript has no vector instructions, so it leaves little of a frame's time for your own work, and in the last two cases it falls behind.
+**In a browser or in node, build as Wasm.** JavaScript has no vector instructions, so it leaves little of a frame's time for your own work, and in the last case it may fall behind.
 
 `watch` takes less where there are flat areas, dithers or runs of one tile. bench/main.stet times each call more finely. bench/game.stet plays ten minutes of a game, with some noise and breaks in the signal, and reads every picture back. That takes 2.4 s and 1.6 MB, or 3.4 s with only AVX2.
 
@@ -99,4 +99,4 @@ The coordinates that you give `pixel`, and the arguments of `color_index`. `stet
 - That the three files of the model say what this page does. A second plain model, which shares no code with the package, is compared with `receive` on a sample of each row's pixels, for clean, noisy and spliced signals and for static.
 - Which color stripes or a dither turn into, and what a comb or an alternating wave makes of stripes and checkerboards.
 - That noise which stays clear of the threshold doesn't move the beam, and that it catches the next pulse after up to ten missing ones.
-- Sixty frames a second. test/pace.sh fails if a native or Wasm build takes over 16.7 ms on any row of the table above. It prints JavaScript's times, but doesn't check them. It also checks that all four builds draw the same pictures of that noise.
+- Sixty frames a second. test/pace.sh fails if a native or Wasm build takes over 16.7 ms on any row of the table above. It also checks that all four builds draw the same pictures of that noise. The gate doesn't check JavaScript's times. bench/js-pace.sh, which is run by hand, checks all but the last row.

@@ -170,14 +170,9 @@ internal simd fn picture_line(row: Row) -> Line {
       (first[x], second[x]) = palette.two_levels(row.pixels[start + x], u8(x % 2) != flip)
     }
 
-    for half in 0..2 {
-      var levels: Levels = [signal.black_level; 64]
-      for k in 0..64 {
-        levels[k] = if k % 2 == 0 { first[32 * half + k / 2] } else { second[32 * half + k / 2] }
-      }
-
-      at = signal.picture_start + 2 * start + 64 * half
-      for k in 0..64 { line[at + k] = levels[k] }
+    for x in 0..64 {
+      at = signal.picture_start + 2 * (start + x)
+      (line[at], line[at + 1]) = (first[x], second[x])
     }
   }
 

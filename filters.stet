@@ -24,10 +24,6 @@ pub type Window = [u8; window_size]
 // A line that has a burst.
 pub data ColorLine { window: Window, phase: Phase }
 
-// These add up to 32, and cancel both the color wave and its double. Only half of the samples carry
-// each of u and v, so those come out 16 times as large as they went in.
-const color_weights: [i16; 11] = [1, 2, 3, 4, 4, 4, 4, 4, 3, 2, 1]
-
 // How a television separates color from brightness.
 pub type Filter = notch | comb
 
@@ -180,19 +176,18 @@ inline fn to_byte(light: i32) -> u8 {
 
 inline fn above_black(level: u8) -> i16 { i16(level) - i16(signal.black_level) }
 
+// The weights add up to 32, and cancel both the color wave and its double. Only half of the samples
+// carry each of u and v, so those come out 16 times as large as they went in. In JavaScript, a loop
+// over the weights would take twice as long.
 inline fn smooth(products: [i16; window_size], start: Size) -> i16 {
-  require start + color_weights.size <= window_size
-  claim result
-    == (products[start] + products[start + 10])
-      + 2 * (products[start + 1] + products[start + 9])
-      + 3 * (products[start + 2] + products[start + 8])
-      + 4 * (products[start + 3] + products[start + 7])
-      + 4 * (products[start + 4] + products[start + 6])
-      + 4 * products[start + 5]
+  require start + 10 < window_size
 
-  var sum = i16(0)
-  for k in 0..color_weights.size { sum += color_weights[k] * products[start + k] }
-  sum
+  (products[start] + products[start + 10])
+    + 2 * (products[start + 1] + products[start + 9])
+    + 3 * (products[start + 2] + products[start + 8])
+    + 4 * (products[start + 3] + products[start + 7])
+    + 4 * (products[start + 4] + products[start + 6])
+    + 4 * products[start + 5]
 }
 
 // Returns the cosine and the sine at each sample of a window.

@@ -200,11 +200,14 @@ inline fn interleave(red: Channel, green: Channel, blue: Channel, edit rgba: [u8
       == if at % 4 == 3 { picture.opaque } else { [red, green, blue][at % 4][place_of(at / 4)] }
   }
 
-  channels = [red, green, blue]
   for quarter in 0..4 {
-    for at in 0..64 {
-      from = at / 16 * 16 + 4 * quarter + at % 16 / 4
-      rgba[64 * quarter + at] = if at % 4 == 3 { picture.opaque } else { channels[at % 4][from] }
+    for x in 0..16 {
+      from = x / 4 * 16 + 4 * quarter + x % 4
+      at = 64 * quarter + 4 * x
+      rgba[at] = red[from]
+      rgba[at + 1] = green[from]
+      rgba[at + 2] = blue[from]
+      rgba[at + 3] = picture.opaque
     }
   }
 }
