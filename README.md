@@ -98,5 +98,5 @@ The coordinates that you give `pixel`, and the arguments of `color_index`. `stet
 - The palette's own colors, and the levels that carry them. The proofs take the palette as it is.
 - That the three files of the model say what this page does. A second plain model, which shares no code with the package, is compared with `receive` on a sample of each row's pixels, for clean, noisy and spliced signals and for static.
 - Which color stripes or a dither turn into, and what a comb or an alternating wave makes of stripes and checkerboards.
-- That noise which stays clear of the threshold doesn't move the beam, and that it catches the next pulse after up to ten missing ones.
+- That noise which stays clear of the threshold doesn't move the beam or stop it from locking on, and that it catches the next pulse after up to ten missing ones.
 - Sixty frames a second. test/pace.sh fails if a native or Wasm build takes over 16.7 ms on any row of the table above. It also checks that all four builds draw the same pictures of that noise. The gate doesn't check JavaScript's times. bench/js-pace.sh, which is run by hand, checks all but the last row.

@@ -73,6 +73,19 @@ test "noise that stays clear of the threshold doesn't move the beam" (seed: u64)
   expect beam.is_locked() and scans.all(scan => scan.size == 912) and scans[19].row == 0
 }
 
+test "the beam locks through such noise too, wherever it joins the signal" (seed: u64) {
+  set_time_limit(120s)
+  var rng = random.new(seed), beam = Beam.new()
+  noisy = stripes().map(level => u8(max(0, level + rng.below(79) - 39)))
+  scans = beam.scan_all(noisy.repeat(23)[rng.below(signal.samples_per_frame)..])
+  expect beam.is_locked() and beam.lines_scanned == 261
+  for row in 0..240 {
+    // This noise is larger than a burst, and now and then it spoils one.
+    burst = first_scan(noisy[(19 + row) * 912..(20 + row) * 912]).burst
+    expect scans[scans.size - 242 + row] == Scan { size: 912, row, burst }
+  }
+}
+
 test "a burst gives the wave's phase" {
   phase = each(0..4)
   var line = console.blank_line
