@@ -76,7 +76,7 @@ Sixty frames a second allows 16.7 ms for each. These are a frame's times on one 
 ## What's proved
 These hold for every frame and signal, and whatever the set was shown before.
 
-- **`watch` does exactly what `receive(frame.encode())` does.** It gives the same pixels and leaves the same set. That covers the strips that it copies, and its 16-bit sums. It rests on the tables' entries, each of which is checked when the package is built. A new set is on the table-driven path, and `watch` keeps it there.
+- **`watch` does exactly what `receive(frame.encode())` does.** It gives the same pixels and leaves the same set. That covers the strips that it copies, and its 16-bit sums. It rests on the tables' entries, each of which is checked when the package is built. A new set is on the table-driven path, where `watch` filters no samples, and `watch` keeps it there.
 - **`receive` follows "The signal and the set", above,** to the last byte of the picture, and its vector code gives what the plain filters do. The proof is against that section as it's written out in model.stet (pixels), timing.stet (the beam) and scanning.stet (the whole set).
 - **It makes no difference how a signal is cut into pieces.**
 - **A line with no color reference is gray,** through `receive` or `watch`, until the beam next draws that row. That's a line that no pulse started, or whose burst has less than half its strength along both the cosine and the sine, as any that spans under 32 levels does. On the table-driven path, it's each row without `has_burst`.
@@ -92,7 +92,7 @@ These hold for every frame and signal, and whatever the set was shown before.
 proved.stet has the rules that take several calls to state, and proofs/ has the lemmas.
 
 ## What's checked as it runs
-The coordinates that you give `pixel`, and the arguments of `color_index`. `stet add` also mentions two calls of `panic`, which can only run while the package's tables are built.
+The coordinates that you give `pixel`, the arguments of `color_index`, and that a frame whose `rows` you change still has 240. `stet add` also mentions two calls of `panic`, which can only run while the package's tables are built.
 
 ## What's only tested
 - The palette's own colors, and the levels that carry them. The proofs take the palette as it is.
