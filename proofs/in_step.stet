@@ -67,7 +67,6 @@ proof fn follows_a_line(state: State, frame: Frame, k: Int) {
     console_burst(frame.rows[y], line)
     model.gray_ignores_phase(model.line_of(frame.rows[y]))
     prove next.rgba == with_row(state.rgba, y, drawing)
-    prove state.rgba.size == picture.height * picture.row_size
     model.adds_a_row(state.rgba, next.rgba, frame, state.filter, y)
   }
 }

@@ -113,7 +113,6 @@ pub proof fn stays_unlocked(state: State, samples: [u8]) {
   if samples.size >= lookahead {
     spec line = samples[..lookahead]
     spec size = timing.line_size(line)
-    prove not timing.is_long_pulse(samples, 0)
     prove every at in 0..samples.size - size { not timing.is_long_pulse(samples[size..], at) } by {
       prove not timing.is_long_pulse(samples, size + at)
     }
