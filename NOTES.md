@@ -2,19 +2,20 @@
 
 ## Open questions about the spec
 - The spec gives no numbers, so the frame's size, the palette, the signal's timing and the filters' weights are all invented here.
-- A color reference is found by its distance from the line's timing pulse. So a line whose pulse is missing counts as having no reference, and is gray too. Otherwise a drifting set would take part of the picture for a reference. Is that what's wanted?
-- Should `is_locked` promise that the picture is in its place? It says that pulses started this frame and the next line. So if the signal jumps in the middle of a frame, it can be true of a rolled picture until the set's frame ends. A frame that was started by the second or third long pulse also counts, though it sits up to three rows high. The alternative is to drop the lock at any long pulse that doesn't start a frame or follow one.
-- Should a line keep its color, or its lack of one, through heavy noise? Each line's burst is judged alone. Under noise of 39 levels either way, a row with no burst flashes in color about once in 40 frames, and one with a burst turns gray about once in 100. At 30 levels, neither was seen in 2,000 frames. The alternative is to judge several lines together, which would stop one row from being gray by itself.
-- Does sixty frames a second have to hold as JavaScript, or is Wasm enough? In JavaScript, a whole frame takes up to two thirds of its time, and one that comes a sample at a time takes about all of it. Scalar code under `has_vectors()` could mend that, but a program that adds the package would then get it natively too, in every build but a release.
+- Should a range of rows that runs backward, such as 200 to 100, be refused? The ticket only refuses one that leaves the frame. So if both ends are rows of the frame, it's taken to have no rows, and changes nothing.
 
 ## Rules that must always hold
-1. The table-driven path gives me exactly the pixels that filtering sample by sample does, whatever the set was shown before.
-2. A line with no color reference is gray.
+1. Watching a frame gives me exactly the pixels that filtering its signal sample by sample does, whatever its palettes and whatever the set was shown before.
+2. A line with no color reference is gray, whatever its palette. So is a line whose pulse is missing.
 3. When the timing pulses disappear, the set keeps scanning at its own pace, and when they come back, it locks on again. A new set doesn't tell me that it's locked before a frame has started.
-4. Nothing that I draw can be mistaken for a timing pulse.
-5. A flat area keeps its palette color. Under a notch, fine stripes turn into false colors, and dithering melts.
+4. Nothing that I draw, in any palette, can be mistaken for a timing pulse.
+5. A flat area is shown just as its palette says. That's within 2 steps of the color that I gave, in each of red, green and blue, and a gray stays gray. Under a notch, fine stripes turn into false colors, and dithering melts.
 6. No signal can crash the set, and it makes no difference how I cut a signal into pieces.
-7. The set keeps up with sixty frames a second.
+7. The set keeps up with sixty frames a second, natively and as Wasm, even if every row gets a newly made palette in every frame. It needn't as JavaScript.
+8. A frame that's given no palette has the built-in one, and stays on the table-driven path.
+9. Changing a palette never changes a frame that was already given it, or the built-in palette. A copied entry is sent exactly as its original is.
+10. A new palette shows in the very next picture, and never disturbs the lock.
+11. Giving rows a palette changes nothing else in the frame, and a range that's refused changes nothing at all.
 
 ## Other rules that a user would notice
 - The screen is never cleared. A row keeps its pixels until the beam next passes over it, so in the middle of a scan the picture has parts of two frames.
@@ -26,3 +27,5 @@
 - A comb lets color bleed down by one row. On the top row, and under a gray one, it works as a notch.
 - The picture fades into the black beside it over the six pixels at each side, which may have colored fringes.
 - Black is always level 80. The set doesn't correct a signal that's offset or weak.
+- A palette belongs to its row, so it goes along when the row is copied or moved.
+- A palette keeps what's sent for each color, and not the color that I gave. So two grays that are one step apart may be sent alike, and then their stripes have no false color.
