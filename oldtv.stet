@@ -24,6 +24,8 @@ pub const black_level: u8 = signal.black_level
 pub type Frame = console.Frame
 pub type Row = console.Row
 pub type WrongSize = console.WrongSize
+pub type Palette = palette.Palette
+pub type WrongColorCount = palette.WrongColorCount
 pub type Hue = palette.Hue
 pub type Brightness = palette.Brightness
 pub type Television = television.Television
@@ -31,8 +33,8 @@ pub type Filter = filters.Filter
 pub type Picture = picture.Picture
 pub type Rgb = picture.Rgb
 
-// Returns the palette index of a color.
+// Returns a color's index in the built-in palette.
 pub fn color_index(hue: Hue, brightness: Brightness) -> u8 { palette.color_index(hue, brightness) }
 
-// Returns the color that the television shows for a flat area of one palette index.
+// Returns the color that the television shows for a flat area of one built-in index.
 pub fn color_of(index: u8) -> Rgb { palette.colors[index].rgb() }

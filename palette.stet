@@ -1,4 +1,5 @@
-// The console's 256 colors. An index's high four bits are its hue, and the low four its brightness.
+// The colors that the console sends for a row's indexes. In the built-in palette, an index's high
+// four bits are its hue, and the low four its brightness.
 
 import math { tau }
 import ./picture { Rgb }
@@ -9,16 +10,51 @@ pub type Hue = Int where 0 <= it < 16
 pub type Brightness = Int where 0 <= it < 16
 
 const white = 128
+
+// How far the built-in colors swing.
 const min_swing = 10
 const max_swing = 40
 
 // A color in the signal's units: its height above black, and the two parts of its color wave.
-pub data Color { y: Height, u: Swing, v: Swing }
+pub data Color { y: Height, u: Swing, v: Swing } where stays_clear(y, u) and stays_clear(y, v)
 
-type Height = Int where 0 <= it <= white
-type Swing = Int where -max_swing <= it <= max_swing
+type Height = u8 where it <= white
 
+// Pure red and cyan swing the furthest.
+type Swing = i8 where -69 <= it <= 69
+
+// A wave is never as low as a timing pulse, or too high for a byte.
+fn stays_clear(y: Height, swing: Swing) -> Bool {
+  middle = Int(signal.black_level) + y
+  middle - swing.abs() >= signal.pulse_threshold and middle + swing.abs() <= 255
+}
+
+const black = Color { y: 0, u: 0, v: 0 }
+
+// The built-in palette's colors.
 pub const colors: [Color; 256] = all_colors()
+
+// The color that's sent for each index.
+pub type Palette { entries: [Color; 256] }
+
+Palette is Equal
+
+pub data WrongColorCount { count: Size }
+
+WrongColorCount is Shown {
+  fn text(self) -> Text { "a palette needs 1 to 256 colors, but got {@count}" }
+}
+
+// Gives the colors to the indexes from 0 up. The remaining indexes are black.
+pub fn Palette.from_colors(given: [Rgb]) -> Palette fails WrongColorCount {
+  if not (1 <= given.size <= 256) { fail WrongColorCount { count: given.size } }
+  var entries = [black; 256]
+  for index, color in given { entries[index] = Color.from_rgb(color) }
+  Palette { entries }
+}
+
+// Returns the color that the television shows for a flat area of one index.
+pub fn Palette.color_of(self, index: u8) -> Rgb { @entries[index].rgb() }
 
 pub fn color_index(hue: Hue, brightness: Brightness) -> u8 { u8(hue * 16 + brightness) }
 
@@ -68,7 +104,7 @@ pub inline fn two_levels(index: u8, is_second_half: Bool) -> (Level, Level) {
 fn all_floors() -> [Floor; 16] {
   var all: [Floor; 16] = [signal.pulse_threshold; 16]
   for brightness in 0..16 {
-    all[brightness] = signal.black_level - max_swing + u8(colors[brightness].y)
+    all[brightness] = signal.black_level - max_swing + colors[brightness].y
   }
 
   all
@@ -85,6 +121,17 @@ fn rises(first_hue: Hue, swing_of: fn(Color) -> Swing) -> [Rise; 64] {
   all
 }
 
+fn Color.from_rgb(color: Rgb) -> Color {
+  (red, green, blue) = (Int(color.red), Int(color.green), Int(color.blue))
+  y = rounded(12 * red + 20 * green + 5 * blue, 74)
+  Color { y: u8(y), u: i8(rounded(blue - 2 * y, 4)), v: i8(rounded((red - 2 * y) * 2, 5)) }
+}
+
+// Divides to the nearest whole number. Halves go upward, even below zero.
+inline fn rounded(amount: Int, divisor: Int) -> Int {
+  (2 * amount + divisor).floor_div(2 * divisor)
+}
+
 pub fn Color.rgb(self) -> Rgb {
   Rgb {
     red: to_byte(4 * @y + 5 * @v),
@@ -97,7 +144,7 @@ pub fn Color.rgb(self) -> Rgb {
 fn to_byte(half_steps: Int) -> u8 { u8(half_steps.ceil_div(2).clamp(0, 255)) }
 
 fn all_colors() -> [Color; 256] {
-  var all = [Color { y: 0, u: 0, v: 0 }; 256]
+  var all = [black; 256]
   for hue in 0..16 {
     for brightness in 0..16 { all[color_index(hue, brightness)] = mix(hue, brightness) }
   }
@@ -106,7 +153,7 @@ fn all_colors() -> [Color; 256] {
 }
 
 fn mix(hue: Hue, brightness: Brightness) -> Color {
-  y = (brightness * white + 7) / 15
+  y = u8((brightness * white + 7) / 15)
   if hue == 0 { return Color { y, u: 0, v: 0 } }
 
   // Near black and white, a screen has no room for a strong color.
@@ -116,5 +163,5 @@ fn mix(hue: Hue, brightness: Brightness) -> Color {
 }
 
 fn nearest(swing: F64) -> Swing {
-  swing.round().to_int(-max_swing, max_swing) else panic("a sine is between -1 and 1")
+  i8(swing.round().to_int(-max_swing, max_swing) else panic("a sine is between -1 and 1"))
 }

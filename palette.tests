@@ -20,3 +20,39 @@ test "the small tables have every color's levels" {
     expect two_levels(index, true) == (level(index, 2), level(index, 3))
   }
 }
+
+fn rgb(red: u8, green: u8, blue: u8) -> Rgb { Rgb { red, green, blue } }
+
+test "a palette says how its colors are shown, and the remaining indexes are black" {
+  own = Palette.from_colors([rgb(255, 0, 0), rgb(0, 0, 255), rgb(41, 173, 255), rgb(255, 255, 255)])
+  expect [u8(0), 1, 2, 3].map(index => own.color_of(index))
+    == [rgb(255, 0, 2), rgb(0, 0, 254), rgb(42, 174, 254), rgb(255, 255, 255)]
+  for index in u8(4)..=255 { expect own.entries[index] == Color { y: 0, u: 0, v: 0 } }
+}
+
+test "a palette can have 1 color or 256" {
+  count = each(1, 256)
+  own = Palette.from_colors(List.filled(count, rgb(0, 0, 255)))
+  expect own.color_of(u8(count - 1)) == rgb(0, 0, 254)
+}
+
+test "any other count is refused, with an error that gives it" {
+  count = each(0, 257)
+  message = "{Palette.from_colors(List.filled(count, rgb(1, 2, 3))).color_of(0)}" catch e { "{e}" }
+  expect message == "a palette needs 1 to 256 colors, but got {count}"
+}
+
+test "halves are rounded upward, on both sides of zero" {
+  expect Color.from_rgb(rgb(1, 1, 1)) == Color { y: 1, u: 0, v: 0 }     // y is 0.5.
+  expect Color.from_rgb(rgb(0, 0, 2)) == Color { y: 0, u: 1, v: 0 }     // u is 0.5.
+  expect Color.from_rgb(rgb(0, 11, 0)) == Color { y: 3, u: -1, v: -2 }  // u is -1.5.
+}
+
+fn nearest_whole(number: F64) -> Int { (number + 0.5).floor().to_int() else panic("it's small") }
+
+test "a color is sent by README.md's formula" (red: u8, green: u8, blue: u8) {
+  y = nearest_whole((12.0 * F64(red) + 20.0 * F64(green) + 5.0 * F64(blue)) / 74.0)
+  u = nearest_whole((F64(blue) - 2.0 * F64(y)) / 4.0)
+  v = nearest_whole((F64(red) - 2.0 * F64(y)) * 2.0 / 5.0)
+  expect Color.from_rgb(rgb(red, green, blue)) == Color { y: u8(y), u: i8(u), v: i8(v) }
+}
