@@ -53,8 +53,19 @@ pub fn Palette.from_colors(given: [Rgb]) -> Palette fails WrongColorCount {
   Palette { entries }
 }
 
+// Returns a copy of the palette that a frame has until it's given another.
+pub fn Palette.built_in() -> Palette { Palette { entries: colors } }
+
 // Returns the color that the television shows for a flat area of one index.
 pub fn Palette.color_of(self, index: u8) -> Rgb { @entries[index].rgb() }
+
+pub fn Palette.set(edit self, index: u8, color: Rgb) { @entries[index] = Color.from_rgb(color) }
+
+// Has an index be sent exactly as one of `source`'s is. Setting it to the color that's shown
+// wouldn't do that, since some entries are beyond what a screen can show.
+pub fn Palette.copy_entry(edit self, index: u8, source: Palette, source_index: u8) {
+  @entries[index] = source.entries[source_index]
+}
 
 pub fn color_index(hue: Hue, brightness: Brightness) -> u8 { u8(hue * 16 + brightness) }
 

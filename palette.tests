@@ -56,3 +56,27 @@ test "a color is sent by README.md's formula" (red: u8, green: u8, blue: u8) {
   v = nearest_whole((F64(red) - 2.0 * F64(y)) * 2.0 / 5.0)
   expect Color.from_rgb(rgb(red, green, blue)) == Color { y: u8(y), u: i8(u), v: i8(v) }
 }
+
+test "a copied entry is sent as its original is, and not as the color that's shown" {
+  var own = Palette.built_in()
+  own.copy_entry(0, own, 26)
+  expect own.entries[0] == Color { y: 85, u: 40, v: 0 } and own.color_of(0) == rgb(170, 130, 255)
+
+  own.set(0, rgb(170, 130, 255))
+  expect own.entries[0] == Color { y: 80, u: 24, v: 4 }
+  expect own.entries[1..] == colors[1..] and Palette.built_in().color_of(0) == rgb(0, 0, 0)
+}
+
+test "colors cycle by being copied from the palette as it was" {
+  (red, green, blue) = (rgb(255, 0, 0), rgb(0, 255, 0), rgb(0, 0, 255))
+  var own = Palette.from_colors([red, green, blue])
+  before = own
+  for index in u8(0)..3 { own.copy_entry(index, before, (index + 1) % 3) }
+  expect own == Palette.from_colors([green, blue, red])
+}
+
+test "an entry past the colors that were given can be set" {
+  var own = Palette.from_colors([rgb(255, 0, 0)])
+  own.set(255, rgb(0, 0, 255))
+  expect own.color_of(255) == rgb(0, 0, 254) and own.color_of(254) == rgb(0, 0, 0)
+}
