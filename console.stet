@@ -1,7 +1,7 @@
 // The console, which turns rows of palette indexes into a signal.
 
 import cpu/simd512
-import ./palette
+import ./palette { Palette }
 import ./signal { Phase, samples_per_line }
 
 pub const width = signal.picture_size / 2
@@ -14,6 +14,13 @@ pub data Row {
   // Turns the row's color wave upside down, along with its burst. Real colors stay as they are, and
   // false ones become their opposites.
   is_flipped: Bool = false,
+  // None stands for the built-in palette. Rows that were given a palette together share one copy.
+  own_palette: Frozen<Palette>? = none,
+}
+
+// Returns a copy of the row's palette.
+pub fn Row.palette(self) -> Palette {
+  if @own_palette is some(own) { own.value } else { Palette.built_in() }
 }
 
 pub data Frame { rows: List<Row> } where rows.size == height
@@ -23,6 +30,14 @@ pub data WrongSize { size: Size }
 WrongSize is Shown {
   fn text(self) -> Text {
     "a frame needs {width} x {height} palette indexes, but got {@size}"
+  }
+}
+
+pub data RowsOutsideFrame { first_row: Int, last_row: Int }
+
+RowsOutsideFrame is Shown {
+  fn text(self) -> Text {
+    "a frame has rows 0 to {height - 1}, but got {@first_row} to {@last_row}"
   }
 }
 
@@ -41,7 +56,7 @@ pub fn Frame.from_indexes(indexes: [u8]) -> Frame fails WrongSize {
 }
 
 spec fn Row.is_plain(self, pixels: [u8]) -> Bool {
-  @pixels[..] == pixels and @has_burst and not @is_flipped
+  @pixels[..] == pixels and @has_burst and not @is_flipped and @own_palette is none
 }
 
 // This writes each row once, where filling in a black frame would write it twice.
@@ -70,6 +85,27 @@ pub fn Frame.alternate_wave(edit self, frame_number: Int = 0) {
 
   for y in 0..height { @rows[y].is_flipped = y % 2 != frame_number.floor_mod(2) }
 }
+
+// Gives every row a copy of the palette.
+pub fn Frame.set_palette(edit self, colors: Palette) { give_palette(edit @rows[..], colors) }
+
+// Gives a copy of the palette to the rows from `first_row` to `last_row`, including both.
+pub fn Frame.set_rows_palette(edit self, first_row: Int, last_row: Int, colors: Palette)
+    fails RowsOutsideFrame {
+  if not (0 <= first_row < height and 0 <= last_row < height) {
+    fail RowsOutsideFrame { first_row, last_row }
+  }
+
+  if first_row <= last_row { give_palette(edit @rows[first_row..last_row + 1], colors) }
+}
+
+fn give_palette(edit rows: [Row], colors: Palette) {
+  // This way, giving a frame the built-in palette puts it back on the table-driven path.
+  own_palette = if colors == Palette.built_in() { none } else { Frozen.of(colors) }
+  for edit row in rows { row.own_palette = own_palette }
+}
+
+internal fn Frame.has_built_in_palette(self) -> Bool { @rows.all(row => row.own_palette is none) }
 
 // Returns the frame's signal.
 pub fn Frame.encode(self) -> List<u8> {
@@ -142,7 +178,7 @@ internal spec fn Row.level_at(self, at: Int) -> u8 {
   } else if @has_burst and 76 <= at < 140 {
     u8(80 + 32 * signal.cosine[quarter])
   } else if 200 <= at < 840 {
-    palette.level(@pixels[(at - 200) / 2], quarter)
+    @palette().entries[@pixels[(at - 200) / 2]].level(quarter)
   } else {
     80
   }
@@ -161,6 +197,9 @@ internal simd fn picture_line(row: Row) -> Line {
   }
 
   simd512.enable()
+
+  // Only the built-in palette has tables that are small enough for a vector.
+  if row.own_palette is not none { return plain_picture_line(row) }
   flip = u8(Int(row.is_flipped))
   var line = if row.has_burst { burst_lines[flip] } else { blank_line }
   for part in 0..width / 64 {
@@ -195,11 +234,12 @@ fn plain_picture_line(row: Row) -> Line {
     }
   }
 
+  colors = row.palette().entries
   for x, index in row.pixels {
     at = signal.picture_start + 2 * x
     quarter = (at + row.phase()) % 4
-    line[at] = palette.level(index, quarter)
-    line[at + 1] = palette.level(index, quarter + 1)
+    line[at] = colors[index].level(quarter)
+    line[at + 1] = colors[index].level(quarter + 1)
   }
 
   line

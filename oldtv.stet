@@ -24,6 +24,7 @@ pub const black_level: u8 = signal.black_level
 pub type Frame = console.Frame
 pub type Row = console.Row
 pub type WrongSize = console.WrongSize
+pub type RowsOutsideFrame = console.RowsOutsideFrame
 pub type Palette = palette.Palette
 pub type WrongColorCount = palette.WrongColorCount
 pub type Hue = palette.Hue

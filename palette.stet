@@ -35,7 +35,7 @@ const black = Color { y: 0, u: 0, v: 0 }
 pub const colors: [Color; 256] = all_colors()
 
 // The color that's sent for each index.
-pub type Palette { entries: [Color; 256] }
+pub type Palette { internal readonly entries: [Color; 256] }
 
 Palette is Equal
 
@@ -70,20 +70,24 @@ pub fn Palette.copy_entry(edit self, index: u8, source: Palette, source_index: u
 pub fn color_index(hue: Hue, brightness: Brightness) -> u8 { u8(hue * 16 + brightness) }
 
 // Returns the level that the console sends for a color, at one quarter of the color wave's cycle.
-pub fn level(index: u8, quarter: signal.Phase) -> u8 {
+pub fn Color.level(self, quarter: signal.Phase) -> u8 {
   // No color is ever as low as a timing pulse.
   claim result >= signal.pulse_threshold
 
+  wave = @u * signal.cosine[quarter] + @v * signal.sine[quarter]
+  u8(Int(signal.black_level) + @y + wave)
+}
+
+// Returns the level of a built-in color.
+pub fn level(index: u8, quarter: signal.Phase) -> u8 {
   // The strongest ones swing only a little past black and white, which the tables' sums rely on.
   claim signal.black_level - min_swing <= result <= signal.black_level + white + min_swing
 
-  color = colors[index]
-  wave = color.u * signal.cosine[quarter] + color.v * signal.sine[quarter]
-  u8(Int(signal.black_level) + color.y + wave)
+  colors[index].level(quarter)
 }
 
-// The palette again, in tables that are small enough for a vector to look up. A level is the lowest
-// one that a brightness can swing to, plus a rise.
+// The built-in palette again, in tables that are small enough for a vector to look up. A level is
+// the lowest one that a brightness can swing to, plus a rise.
 type Floor = u8 where signal.pulse_threshold <= it <= 255 - 2 * max_swing
 type Rise = u8 where it <= 2 * max_swing
 

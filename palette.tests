@@ -1,3 +1,5 @@
+import ./tests/helpers { rgb }
+
 test "grays run from black to white, and have no wave" {
   expect colors[0x00] == Color { y: 0, u: 0, v: 0 }
   expect colors[0x0f] == Color { y: 128, u: 0, v: 0 }
@@ -20,8 +22,6 @@ test "the small tables have every color's levels" {
     expect two_levels(index, true) == (level(index, 2), level(index, 3))
   }
 }
-
-fn rgb(red: u8, green: u8, blue: u8) -> Rgb { Rgb { red, green, blue } }
 
 test "a palette says how its colors are shown, and the remaining indexes are black" {
   own = Palette.from_colors([rgb(255, 0, 0), rgb(0, 0, 255), rgb(41, 173, 255), rgb(255, 255, 255)])

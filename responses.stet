@@ -1,4 +1,4 @@
-// The table-driven path, which goes from palette indexes to pixels without making a signal.
+// The table-driven path, which goes from built-in indexes to pixels without making a signal.
 //
 // The filters are linear, so a row's brightness and color are the sum of each console pixel's
 // response: what it would give alone, on black. The responses are worked out when the package is
@@ -53,6 +53,7 @@ type RowColors = [[HalfColor; planes.size]; 2]
 // Draws the whole picture.
 pub simd fn draw(frame: Frame, filter: Filter, edit rgba: [u8]) {
   require rgba.size == picture.row_size * picture.height
+  proved require frame.has_built_in_palette()
   claim model.has_rows(rgba, frame, filter, picture.height)
 
   simd512.enable()

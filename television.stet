@@ -55,7 +55,8 @@ pub fn Television.new(filter: Filter = :notch) -> Television {
 pub fn Television.is_locked(self) -> Bool { @beam.is_locked() }
 
 // Shows one frame from a console, with exactly the effect of `receive(frame.encode())`. While the
-// set is in step with the console, it takes the pixels from tables, and makes no signal.
+// set is in step with the console, it takes the pixels of a frame in the built-in palette from
+// tables, and makes no signal.
 pub fn Television.watch(edit self, frame: Frame) {
   spec all = old @pending + frame.signal()
   spec end = (old self).state().after(all)
@@ -70,21 +71,27 @@ pub fn Television.watch(edit self, frame: Frame) {
     every y, row in frame.rows { row.has_burst or scanning.is_gray_row(@picture.rgba, y) }
   }
 
-  // A set that's on the table-driven path stays there, and shows the whole frame.
+  // A set that's in step stays in step, and shows the whole frame, whatever its palettes.
   claim if (old self).is_in_step() {
     @is_in_step() and model.has_rows(@picture.rgba, frame, @filter, picture.height)
   }
 
   // Falling back would give the same pixels, so this says that it doesn't.
-  claim if (old self).is_in_step() { Television.receive never called }
+  claim if (old self).is_in_step() and every row in frame.rows { row.own_palette is none } {
+    Television.receive never called
+  }
 
   // Until then, its lines or its frames straddle the console's, which the tables don't cover.
   if not @is_in_step() { return @plain_watch(frame) }
 
   proof scanning.follows_a_frame(@state(), @pending, frame)
+  proof scanning.shows_gray_rows(end.rgba, frame, @filter)
+
+  // Making tables for another palette would take far longer than filtering its rows does.
+  if not frame.has_built_in_palette() { return @plain_watch(frame) }
+
   @picture.draw((edit rgba) => responses.draw(frame, @filter, edit rgba))
   proof model.has_one_picture(@picture.rgba, end.rgba, frame, @filter)
-  proof scanning.shows_gray_rows(@picture.rgba, frame, @filter)
   @count_frame()
   @beam = Beam.locked_at_last_line()
   @pending.clear()

@@ -34,8 +34,10 @@ fn is_table(table: Table, phase: Phase) -> Bool {
   }
 }
 
+// The tables only have the built-in palette's responses.
 spec fn are_offsets(offsets: Offsets, row: Row) -> Bool {
-  every at in 0..planes.size { offsets[at] == lanes * (row.pixels.get(at - margin) else 0) }
+  row.own_palette is none
+    and every at in 0..planes.size { offsets[at] == lanes * (row.pixels.get(at - margin) else 0) }
 }
 
 // What the pixel at `source` adds to one lane of its group's block.

@@ -1,4 +1,4 @@
-import oldtv { Filter, Frame, Picture, Rgb, Television }
+import oldtv { Filter, Frame, Palette, Picture, Rgb, Television }
 import random
 
 pub const black: u8 = 0x00
@@ -19,6 +19,26 @@ pub fn random_frame(seed: u64) -> Frame {
   for y in 0..240 {
     frame.rows[y].has_burst = rng.below(5) > 0
     frame.rows[y].is_flipped = rng.below(2) == 0
+  }
+
+  frame
+}
+
+pub fn rgb(red: u8, green: u8, blue: u8) -> Rgb { Rgb { red, green, blue } }
+
+// A third of the bytes are at an end of their range, where the colors swing the furthest.
+pub fn random_palette(edit rng: random.Rng) -> Palette {
+  bytes = List.filled_by(3 * 256, _ => u8((rng.below(384) - 64).clamp(0, 255)))
+  Palette.from_colors(bytes.chunks(3).map(color => rgb(color[0], color[1], color[2])))
+}
+
+// Has bands of a few rows, of which some keep the built-in palette.
+pub fn random_frame_with_palettes(seed: u64) -> Frame {
+  var rng = random.new(seed), frame = random_frame(seed), y = 0
+  while y < 240 {
+    last = min(y + rng.below(6), 239)
+    if rng.below(4) > 0 { frame.set_rows_palette(y, last, random_palette(edit rng)) }
+    y = last + 1
   }
 
   frame

@@ -2,7 +2,7 @@
 
 import oldtv { Filter, Frame, Picture, Television }
 import random
-import ./helpers { black, frame_of, random_frame, shown, white }
+import ./helpers { black, frame_of, random_frame, random_frame_with_palettes, shown, white }
 
 fn watched(frame: Frame, filter: Filter) -> Picture {
   var set = Television.new(filter)
@@ -75,7 +75,13 @@ test "rows of one tile, with a few pixels changed" (seed: u64, filter: Filter) {
   expect watched(frame, filter) == shown(frame.encode(), filter)
 }
 
-type Step = frame(u64) | part_of_frame(u16, u8) | silence(u16) | switch_to(Filter)
+type Step =
+  | frame(u64)
+  | with_palettes(u64)
+  | part_of_frame(u16, u8)
+  | silence(u16)
+  | switch_to(Filter)
+
 type Steps = List<Step> where it.size <= 8
 
 test "the two paths agree whatever the set was shown before" (steps: Steps) {
@@ -85,6 +91,11 @@ test "the two paths agree whatever the set was shown before" (steps: Steps) {
     match step {
       :frame(seed) => {
         frame = random_frame(seed)
+        fast.watch(frame)
+        slow.receive(frame.encode())
+      }
+      :with_palettes(seed) => {
+        frame = random_frame_with_palettes(seed)
         fast.watch(frame)
         slow.receive(frame.encode())
       }

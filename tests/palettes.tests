@@ -1,0 +1,143 @@
+// Frames that bring their own palettes.
+
+import oldtv { Filter, Frame, Palette, Picture, RowsOutsideFrame, Television }
+import ./helpers { frame_of, is_gray_row, random_frame, random_frame_with_palettes, rgb }
+
+const red = rgb(255, 0, 0)
+const blue = rgb(0, 0, 255)
+
+// Returns what a new set shows, which has to be the same for the frame and for its signal.
+fn picture_of(frame: Frame, filter: Filter = :notch) -> Picture {
+  var watching = Television.new(filter), receiving = Television.new(filter)
+  watching.watch(frame)
+  receiving.receive(frame.encode())
+  expect watching == receiving
+  watching.picture
+}
+
+fn filled(index: u8, palette: Palette) -> Frame {
+  var frame = frame_of((_, _) => index)
+  frame.set_palette(palette)
+  frame
+}
+
+test "a flat area is shown as its palette says" {
+  palette = Palette.from_colors([red, blue, rgb(41, 173, 255), rgb(255, 255, 255)])
+  shown = [rgb(255, 0, 2), rgb(0, 0, 254), rgb(42, 174, 254), rgb(255, 255, 255), rgb(0, 0, 0)]
+  index = u8(each(0..5))
+  expect picture_of(filled(index, palette), each(Filter.all)).pixel(320, 120) == shown[index]
+  expect palette.color_of(index) == shown[index]
+}
+
+test "blue's samples, worked by hand" {
+  samples = filled(1, Palette.from_colors([red, blue])).encode()
+  for line in 19..259 {
+    expect samples[line * 912 + 200..][..4] == [152, 83, 42, 111]
+  }
+}
+
+test "stripes of a palette's own colors turn into false ones" {
+  var frame = frame_of((x, _) => u8(x % 2))
+  frame.set_palette(Palette.from_colors([rgb(154, 154, 154), rgb(102, 102, 102)]))
+  expect picture_of(frame).pixel(320, 120) == rgb(161, 96, 180)
+  frame.rows[120].has_burst = false
+  expect picture_of(frame).pixel(320, 120) == rgb(128, 128, 128)
+
+  frame.rows[120].has_burst = true
+  frame.set_palette(Palette.from_colors([rgb(255, 255, 0), blue]))
+  expect picture_of(frame).pixel(320, 120) == rgb(202, 0, 255)
+  frame.rows[120].is_flipped = true
+  expect picture_of(frame).pixel(320, 120) == rgb(52, 255, 0)
+}
+
+test "at a change of palette, a comb mixes in what the row above really sent" {
+  var frame = Frame.new()
+  frame.set_rows_palette(0, 119, Palette.from_colors([red]))
+  frame.set_rows_palette(120, 239, Palette.from_colors([blue]))
+  notch = picture_of(frame)
+  expect notch.pixel(320, 119) == rgb(255, 0, 2) and notch.pixel(320, 120) == rgb(0, 0, 254)
+
+  comb = picture_of(frame, :comb)
+  expect comb.pixel(320, 120) == rgb(140, 13, 142) and comb.pixel(321, 120) == rgb(61, 0, 63)
+  expect comb.pixel(320, 121) == rgb(0, 0, 254)
+
+  frame.rows[120].has_burst = false
+  gray = picture_of(frame, :comb)
+  expect gray.pixel(320, 120) == rgb(34, 34, 34) and gray.pixel(320, 121) == rgb(0, 0, 254)
+}
+
+test "a copied entry has exactly its original's signal" {
+  var palette = Palette.built_in()
+  palette.copy_entry(0, palette, 26)
+  expect filled(0, palette).encode() == frame_of((_, _) => 26).encode()
+  expect picture_of(filled(0, palette)).pixel(320, 120) == rgb(170, 130, 255)
+  expect picture_of(Frame.new()) == Television.new().picture
+}
+
+test "a changed palette shows only once it's given, and then in the very next picture" {
+  var palette = Palette.from_colors([red])
+  before = filled(0, palette)
+  palette.set(0, blue)
+  var after = before
+  after.set_palette(palette)
+
+  var set = Television.new()
+  is_watching = each(true, false)
+  for (frame, color) in [
+    (before, rgb(255, 0, 2)),
+    (after, rgb(0, 0, 254)),
+    (frame_of((_, _) => 88), rgb(236, 80, 120)),
+  ] {
+    if is_watching { set.watch(frame) } else { set.receive(frame.encode()) }
+    expect set.picture.pixel(320, 120) == color and set.is_locked()
+  }
+
+  expect set.frames_scanned == 3
+}
+
+test "only the rows in the range get the palette, and nothing else changes" {
+  (first, last) = each((0, 0), (0, 239), (239, 239), (30, 31), (31, 30), (200, 100))
+  (before, palette) = (random_frame_with_palettes(1), Palette.from_colors([red]))
+  var frame = copy before
+  frame.set_rows_palette(first, last, palette)
+  for y, row in frame.rows {
+    was = before.rows[y]
+    expect row.palette() == if first <= y <= last { palette } else { was.palette() }
+    expect row.pixels == was.pixels
+    expect row.has_burst == was.has_burst and row.is_flipped == was.is_flipped
+  }
+}
+
+test "a range that leaves the frame is refused, and changes nothing" {
+  (first, last) = each((230, 240), (-1, 5), (240, 239), (0, -1), (0, Int.max_value()))
+  var frame = random_frame(1)
+  expect frame.set_rows_palette(first, last, Palette.from_colors([red])) fails RowsOutsideFrame {
+    ..,
+  }
+
+  expect frame == random_frame(1) and frame.encode() == random_frame(1).encode()
+}
+
+test "a frame has the built-in palette at first, and can be given it back" {
+  expect random_frame(1).rows.all(row => row.palette() == Palette.built_in())
+  var frame = random_frame_with_palettes(1)
+  frame.set_palette(Palette.built_in())
+  expect frame == random_frame(1)
+}
+
+test "a palette on any one row is shown" {
+  y = each(0, 100, 239)
+  var frame = Frame.new()
+  frame.set_rows_palette(y, y, Palette.from_colors([red]))
+  expect picture_of(frame).pixel(320, y) == rgb(255, 0, 2)
+}
+
+test "whatever the palettes, only the pulses are low, and only a row with no burst is gray" (
+  seed: u64,
+  filter: Filter,
+) {
+  frame = random_frame_with_palettes(seed)
+  picture = picture_of(frame, filter)
+  for y, row in frame.rows { expect is_gray_row(picture, y) == not row.has_burst }
+  expect frame.encode().count(level => level < 40) == 3 * 848 + 259 * 64
+}
