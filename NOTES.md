@@ -27,5 +27,5 @@
 - A comb lets color bleed down by one row. On the top row, and under a gray one, it works as a notch.
 - The picture fades into the black beside it over the six pixels at each side, which may have colored fringes.
 - Black is always level 80. The set doesn't correct a signal that's offset or weak.
-- A palette belongs to its row, so it goes along when the row is copied or moved.
+- A palette belongs to a place in the frame, so it stays there when I move or replace the frame's `rows`.
 - A palette keeps what's sent for each color, and not the color that I gave. So two grays that are one step apart may be sent alike, and then their stripes have no false color.

@@ -14,16 +14,14 @@ pub data Row {
   // Turns the row's color wave upside down, along with its burst. Real colors stay as they are, and
   // false ones become their opposites.
   is_flipped: Bool = false,
-  // None stands for the built-in palette. Rows that were given a palette together share one copy.
-  own_palette: Frozen<Palette>? = none,
 }
 
-// Returns a copy of the row's palette.
-pub fn Row.palette(self) -> Palette {
-  if @own_palette is some(own) { own.value } else { Palette.built_in() }
-}
-
-pub data Frame { rows: List<Row> } where rows.size == height
+pub data Frame {
+  rows: List<Row>,
+  // Each row's palette, or nothing until the frame is given one. They're kept apart from the rows
+  // so that a row stays a plain value, which is quicker to make and can go through `copy_from`.
+  palettes: List<Frozen<Palette>> = [],
+} where rows.size == height and (palettes.is_empty() or palettes.size == height)
 
 pub data WrongSize { size: Size }
 
@@ -56,7 +54,7 @@ pub fn Frame.from_indexes(indexes: [u8]) -> Frame fails WrongSize {
 }
 
 spec fn Row.is_plain(self, pixels: [u8]) -> Bool {
-  @pixels[..] == pixels and @has_burst and not @is_flipped and @own_palette is none
+  @pixels[..] == pixels and @has_burst and not @is_flipped
 }
 
 // This writes each row once, where filling in a black frame would write it twice.
@@ -86,8 +84,17 @@ pub fn Frame.alternate_wave(edit self, frame_number: Int = 0) {
   for y in 0..height { @rows[y].is_flipped = y % 2 != frame_number.floor_mod(2) }
 }
 
+// Returns a copy of a row's palette.
+pub fn Frame.palette_of(self, y: Int) -> Palette {
+  require 0 <= y < height
+
+  if @palettes.is_empty() { Palette.built_in() } else { @palettes[y].value }
+}
+
 // Gives every row a copy of the palette.
-pub fn Frame.set_palette(edit self, colors: Palette) { give_palette(edit @rows[..], colors) }
+pub fn Frame.set_palette(edit self, colors: Palette) {
+  @palettes = List.filled(height, Frozen.of(colors))
+}
 
 // Gives a copy of the palette to the rows from `first_row` to `last_row`, including both.
 pub fn Frame.set_rows_palette(edit self, first_row: Int, last_row: Int, colors: Palette)
@@ -96,16 +103,10 @@ pub fn Frame.set_rows_palette(edit self, first_row: Int, last_row: Int, colors: 
     fail RowsOutsideFrame { first_row, last_row }
   }
 
-  if first_row <= last_row { give_palette(edit @rows[first_row..last_row + 1], colors) }
+  if first_row > last_row { return }
+  if @palettes.is_empty() { @set_palette(Palette.built_in()) }
+  @palettes[first_row..last_row + 1].fill(Frozen.of(colors))
 }
-
-fn give_palette(edit rows: [Row], colors: Palette) {
-  // This way, giving a frame the built-in palette puts it back on the table-driven path.
-  own_palette = if colors == Palette.built_in() { none } else { Frozen.of(colors) }
-  for edit row in rows { row.own_palette = own_palette }
-}
-
-internal fn Frame.has_built_in_palette(self) -> Bool { @rows.all(row => row.own_palette is none) }
 
 // Returns the frame's signal.
 pub fn Frame.encode(self) -> List<u8> {
@@ -123,11 +124,16 @@ pub fn Frame.encode(self) -> List<u8> {
       samples[at] == @level_at(at / samples_per_line, at % samples_per_line)
     }
 
+    y = line - signal.first_picture_line
     samples.extend(
       if line < signal.long_pulse_lines {
         long_pulse_line
-      } else if @rows.get(line - signal.first_picture_line) is some(row) {
-        picture_line(row)
+      } else if @rows.get(y) is some(row) {
+        if @palettes.is_empty() {
+          picture_line(row)
+        } else {
+          line_in_palette(row, @palettes[y].value)
+        }
       } else {
         blank_line
       }
@@ -154,7 +160,7 @@ internal spec fn Frame.signal(self) -> List<u8> {
 // The level at each sample of each line. This and `Row.level_at` have README.md's numbers and not
 // the code's constants, so that a slip in one of those breaks a proof.
 internal spec fn Frame.level_at(self, line: Int, at: Int) -> u8 {
-  if @rows.get(line - 19) is some(row) { return row.level_at(at) }
+  if @rows.get(line - 19) is some(row) { return row.level_at(@palette_of(line - 19), at) }
   if at < signal.pulse_size_of(line) { 0 } else { 80 }
 }
 
@@ -171,14 +177,14 @@ internal fn Row.phase(self) -> Phase {
 }
 
 // The level at each sample of a row's line.
-internal spec fn Row.level_at(self, at: Int) -> u8 {
+internal spec fn Row.level_at(self, colors: Palette, at: Int) -> u8 {
   quarter = (at + if @is_flipped { 2 } else { 0 }) % 4
   if at < 64 {
     0
   } else if @has_burst and 76 <= at < 140 {
     u8(80 + 32 * signal.cosine[quarter])
   } else if 200 <= at < 840 {
-    @palette().entries[@pixels[(at - 200) / 2]].level(quarter)
+    colors.entries[@pixels[(at - 200) / 2]].level(quarter)
   } else {
     80
   }
@@ -187,9 +193,10 @@ internal spec fn Row.level_at(self, at: Int) -> u8 {
 // As many levels as fill a vector.
 type Levels = [palette.Level; 64]
 
+// Only the built-in palette has tables that are small enough for a vector.
 internal simd fn picture_line(row: Row) -> Line {
   claim same as plain_picture_line
-  claim every at in 0..samples_per_line { result[at] == row.level_at(at) }
+  claim every at in 0..samples_per_line { result[at] == row.level_at(Palette.built_in(), at) }
 
   // Whatever is drawn, the line's only pulse is the one at its start.
   claim every at in 0..samples_per_line {
@@ -197,9 +204,6 @@ internal simd fn picture_line(row: Row) -> Line {
   }
 
   simd512.enable()
-
-  // Only the built-in palette has tables that are small enough for a vector.
-  if row.own_palette is not none { return plain_picture_line(row) }
   flip = u8(Int(row.is_flipped))
   var line = if row.has_burst { burst_lines[flip] } else { blank_line }
   for part in 0..width / 64 {
@@ -218,8 +222,10 @@ internal simd fn picture_line(row: Row) -> Line {
   line
 }
 
-fn plain_picture_line(row: Row) -> Line {
-  claim every at in 0..samples_per_line { result[at] == row.level_at(at) }
+fn plain_picture_line(row: Row) -> Line { line_in_palette(row, Palette.built_in()) }
+
+fn line_in_palette(row: Row, colors: Palette) -> Line {
+  claim every at in 0..samples_per_line { result[at] == row.level_at(colors, at) }
 
   // Whatever is drawn, the line's only pulse is the one at its start.
   claim every at in 0..samples_per_line {
@@ -234,12 +240,11 @@ fn plain_picture_line(row: Row) -> Line {
     }
   }
 
-  colors = row.palette().entries
   for x, index in row.pixels {
     at = signal.picture_start + 2 * x
     quarter = (at + row.phase()) % 4
-    line[at] = colors[index].level(quarter)
-    line[at + 1] = colors[index].level(quarter + 1)
+    line[at] = colors.entries[index].level(quarter)
+    line[at + 1] = colors.entries[index].level(quarter + 1)
   }
 
   line

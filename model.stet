@@ -7,7 +7,7 @@ part proofs/looks, proofs/model
 
 import ./console { Frame, Row }
 import ./filters { ColorLine, Filter, Window }
-import ./palette
+import ./palette { Palette }
 import ./picture
 import ./signal
 
@@ -21,17 +21,23 @@ pub spec fn gray(window: Window) -> Drawing {
 }
 
 // The part of a console's line that the filters see.
-pub spec fn line_of(row: Row) -> ColorLine {
+pub spec fn line_of(row: Row, colors: Palette) -> ColorLine {
   opaque
 
   claim result.phase == row.phase()
   claim every at in 0..filters.window_size {
-    result.window[at] == row.level_at(filters.window_start + at)
+    result.window[at] == row.level_at(colors, filters.window_start + at)
   }
 
   var window = [u8(0); filters.window_size]
-  for at in 0..filters.window_size { window[at] = row.level_at(filters.window_start + at) }
+  for at in 0..filters.window_size { window[at] = row.level_at(colors, filters.window_start + at) }
   ColorLine { window, phase: row.phase() }
+}
+
+pub spec fn line_at(frame: Frame, y: Int) -> ColorLine {
+  require 0 <= y < picture.height
+
+  line_of(frame.rows[y], frame.palette_of(y))
 }
 
 // How a set that's in step with the console draws each row of a frame.
@@ -40,8 +46,8 @@ pub spec fn drawing_of(frame: Frame, filter: Filter, y: Int) -> Drawing {
 
   row = frame.rows[y]
   is_comb = filter is :comb and row.has_burst and y > 0 and frame.rows[y - 1].has_burst
-  partner = if is_comb { frame.rows[y - 1] } else { row }
-  Drawing { line: line_of(row), partner: line_of(partner), has_color: row.has_burst }
+  partner = if is_comb { y - 1 } else { y }
+  Drawing { line: line_at(frame, y), partner: line_at(frame, partner), has_color: row.has_burst }
 }
 
 // The picture has this many of the frame's rows.

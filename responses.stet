@@ -15,7 +15,7 @@ import cpu/simd512
 import ./console { Frame, Row }
 import ./filters { Filter }
 import ./model { Drawing }
-import ./palette
+import ./palette { Palette }
 import ./picture
 import ./planes { Color, Luma, Planes, Sign, StripNumber, Strips, lanes, margin }
 import ./signal { Phase }
@@ -53,7 +53,7 @@ type RowColors = [[HalfColor; planes.size]; 2]
 // Draws the whole picture.
 pub simd fn draw(frame: Frame, filter: Filter, edit rgba: [u8]) {
   require rgba.size == picture.row_size * picture.height
-  proved require frame.has_built_in_palette()
+  proved require frame.palettes.is_empty()
   claim model.has_rows(rgba, frame, filter, picture.height)
 
   simd512.enable()

@@ -5,6 +5,7 @@ part proofs/gray, proofs/in_step, proofs/locking, proofs/pace
 import ./console { Frame, Row }
 import ./filters { ColorLine, Filter, Window }
 import ./model { Drawing }
+import ./palette { Palette }
 import ./picture
 import ./signal { Phase }
 import ./sync { lookahead }

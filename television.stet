@@ -55,8 +55,8 @@ pub fn Television.new(filter: Filter = :notch) -> Television {
 pub fn Television.is_locked(self) -> Bool { @beam.is_locked() }
 
 // Shows one frame from a console, with exactly the effect of `receive(frame.encode())`. While the
-// set is in step with the console, it takes the pixels of a frame in the built-in palette from
-// tables, and makes no signal.
+// set is in step with the console, it takes the pixels of a frame that was given no palette
+// from tables, and makes no signal.
 pub fn Television.watch(edit self, frame: Frame) {
   spec all = old @pending + frame.signal()
   spec end = (old self).state().after(all)
@@ -77,9 +77,7 @@ pub fn Television.watch(edit self, frame: Frame) {
   }
 
   // Falling back would give the same pixels, so this says that it doesn't.
-  claim if (old self).is_in_step() and every row in frame.rows { row.own_palette is none } {
-    Television.receive never called
-  }
+  claim if (old self).is_in_step() and frame.palettes.is_empty() { Television.receive never called }
 
   // Until then, its lines or its frames straddle the console's, which the tables don't cover.
   if not @is_in_step() { return @plain_watch(frame) }
@@ -88,7 +86,7 @@ pub fn Television.watch(edit self, frame: Frame) {
   proof scanning.shows_gray_rows(end.rgba, frame, @filter)
 
   // Making tables for another palette would take far longer than filtering its rows does.
-  if not frame.has_built_in_palette() { return @plain_watch(frame) }
+  if not frame.palettes.is_empty() { return @plain_watch(frame) }
 
   @picture.draw((edit rgba) => responses.draw(frame, @filter, edit rgba))
   proof model.has_one_picture(@picture.rgba, end.rgba, frame, @filter)

@@ -32,8 +32,8 @@ proof fn row_is_ready(
   spec offsets = work.offsets
   spec copies = Strips { bits: repeats.bits & partner_repeats.bits }
   spec drawing = Drawing {
-    line: model.line_of(row),
-    partner: model.line_of(partner),
+    line: built_in_line(row),
+    partner: built_in_line(partner),
     has_color: row.has_burst,
   }
 
@@ -94,8 +94,8 @@ proof fn shifted_sums(row: Row, offsets: Offsets, half: Int, at: Int) {
 // Mixing a row's sums with its partner's color gives the model's brightness and color.
 proof fn mixes(row: Row, partner: Row, x: Int, half: Int) {
   spec drawing = Drawing {
-    line: model.line_of(row),
-    partner: model.line_of(partner),
+    line: built_in_line(row),
+    partner: built_in_line(partner),
     has_color: row.has_burst,
   }
 
@@ -117,6 +117,6 @@ proof fn mixes(row: Row, partner: Row, x: Int, half: Int) {
 proof fn line_repeats(row: Row, repeats: Strips, x: Int) {
   require repeats_at(row, repeats), 0 <= x < picture.width
   claim if repeats.has(x / (2 * lanes)) {
-    model.samples_repeat(model.line_of(row).window, x, 2 * lanes)
+    model.samples_repeat(built_in_line(row).window, x, 2 * lanes)
   }
 }

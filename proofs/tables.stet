@@ -35,9 +35,10 @@ fn is_table(table: Table, phase: Phase) -> Bool {
 }
 
 // The tables only have the built-in palette's responses.
+spec fn built_in_line(row: Row) -> filters.ColorLine { model.line_of(row, Palette.built_in()) }
+
 spec fn are_offsets(offsets: Offsets, row: Row) -> Bool {
-  row.own_palette is none
-    and every at in 0..planes.size { offsets[at] == lanes * (row.pixels.get(at - margin) else 0) }
+  every at in 0..planes.size { offsets[at] == lanes * (row.pixels.get(at - margin) else 0) }
 }
 
 // What the pixel at `source` adds to one lane of its group's block.
@@ -74,19 +75,19 @@ spec fn sample_of(at: Int, half: Int) -> Int { filters.reach + 2 * (at - margin)
 
 // The sums that the model calls for.
 spec fn luma_sum(row: Row, half: Int, at: Int) -> Int {
-  (window, sample) = (model.line_of(row).window, sample_of(at, half))
+  (window, sample) = (built_in_line(row).window, sample_of(at, half))
   32 * model.height(window, sample) - planes.luma_offset - 2 * model.ripple(window, sample)
 }
 
 spec fn color_sum(row: Row, half: Int, at: Int) -> Int {
-  ripple = model.ripple(model.line_of(row).window, sample_of(at, half))
+  ripple = model.ripple(built_in_line(row).window, sample_of(at, half))
   if planes.wave_at(row.phase(), at) == 1 { ripple } else { -ripple }
 }
 
 proof fn finds_response(table: Table, offsets: Offsets, row: Row, source: Int, lane: Int) {
   spec (pixel, plane) = (lane % block_size, lane / block_size)
   spec distance = pixel - ((source + 2) % group_size + 2)
-  spec height = model.height(model.line_of(row).window, sample_of(source, plane % 2))
+  spec height = model.height(built_in_line(row).window, sample_of(source, plane % 2))
 
   require is_table(table, row.phase()), are_offsets(offsets, row)
   require 0 <= source < planes.size, 0 <= lane < lanes

@@ -100,11 +100,9 @@ test "only the rows in the range get the palette, and nothing else changes" {
   (before, palette) = (random_frame_with_palettes(1), Palette.from_colors([red]))
   var frame = copy before
   frame.set_rows_palette(first, last, palette)
-  for y, row in frame.rows {
-    was = before.rows[y]
-    expect row.palette() == if first <= y <= last { palette } else { was.palette() }
-    expect row.pixels == was.pixels
-    expect row.has_burst == was.has_burst and row.is_flipped == was.is_flipped
+  expect frame.rows == before.rows
+  for y in 0..240 {
+    expect frame.palette_of(y) == if first <= y <= last { palette } else { before.palette_of(y) }
   }
 }
 
@@ -118,11 +116,23 @@ test "a range that leaves the frame is refused, and changes nothing" {
   expect frame == random_frame(1) and frame.encode() == random_frame(1).encode()
 }
 
-test "a frame has the built-in palette at first, and can be given it back" {
-  expect random_frame(1).rows.all(row => row.palette() == Palette.built_in())
-  var frame = random_frame_with_palettes(1)
-  frame.set_palette(Palette.built_in())
-  expect frame == random_frame(1)
+test "rows have the built-in palette until they're given another" {
+  var frame = random_frame(1)
+  for y in 0..240 { expect frame.palette_of(y) == Palette.built_in() }
+  frame.set_rows_palette(100, 239, Palette.from_colors([red]))
+  for y in 0..100 { expect frame.palette_of(y) == Palette.built_in() }
+
+  frame.set_rows_palette(100, 239, Palette.built_in())
+  expect frame.encode() == random_frame(1).encode()
+}
+
+test "rows can be scrolled under their palettes" {
+  var frame = frame_of((_, y) => u8(y % 2))
+  frame.set_rows_palette(120, 239, Palette.from_colors([red, blue]))
+  before = frame
+  frame.rows[..239].copy_from(before.rows[1..])
+  expect picture_of(frame).pixel(320, 119) == rgb(0, 0, 0)
+  expect picture_of(frame).pixel(320, 120) == rgb(0, 0, 254)
 }
 
 test "a palette on any one row is shown" {
