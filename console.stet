@@ -1,6 +1,7 @@
 // The console, which turns rows of palette indexes into a signal.
 
 import cpu/simd512
+import ./art { Art, ArtError }
 import ./palette { Palette }
 import ./signal { Phase, samples_per_line }
 
@@ -51,6 +52,16 @@ pub fn Frame.from_indexes(indexes: [u8]) -> Frame fails WrongSize {
 
   if indexes.size != width * height { fail WrongSize { size: indexes.size } }
   Frame { rows: rows_of(indexes) }
+}
+
+// Makes a frame from finished art, which has red, green, blue and alpha bytes for each pixel, row
+// by row. Alpha is ignored. The palette has the distinct colors, in the order that they first
+// appear.
+pub fn Frame.from_rgba(rgba: [u8]) -> Frame fails ArtError {
+  Art { indexes, colors } = Art.from_rgba(rgba)
+  var frame = Frame { rows: rows_of(indexes) }
+  frame.set_palette(Palette.starting_with(colors))
+  frame
 }
 
 spec fn Row.is_plain(self, pixels: [u8]) -> Bool {

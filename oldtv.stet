@@ -5,6 +5,7 @@ pub module
 // No frame and no signal can make an index, a shift or a sum go wrong.
 must only panic explicitly
 
+import ./art
 import ./console
 import ./filters
 import ./palette
@@ -24,6 +25,7 @@ pub const black_level: u8 = signal.black_level
 pub type Frame = console.Frame
 pub type Row = console.Row
 pub type WrongSize = console.WrongSize
+pub type ArtError = art.ArtError
 pub type RowsOutsideFrame = console.RowsOutsideFrame
 pub type Palette = palette.Palette
 pub type WrongColorCount = palette.WrongColorCount

@@ -48,6 +48,12 @@ WrongColorCount is Shown {
 // Gives the colors to the indexes from 0 up. The remaining indexes are black.
 pub fn Palette.from_colors(given: [Rgb]) -> Palette fails WrongColorCount {
   if not (1 <= given.size <= 256) { fail WrongColorCount { count: given.size } }
+  Palette.starting_with(given)
+}
+
+internal fn Palette.starting_with(given: [Rgb]) -> Palette {
+  require given.size <= 256
+
   var entries = [black; 256]
   for index, color in given { entries[index] = Color.from_rgb(color) }
   Palette { entries }

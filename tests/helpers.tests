@@ -62,3 +62,12 @@ pub fn shown(samples: [u8], filter: Filter = :notch) -> Picture {
   set.receive(samples)
   set.picture
 }
+
+// Returns what a new set shows, which has to be the same for the frame and for its signal.
+pub fn picture_of(frame: Frame, filter: Filter = :notch) -> Picture {
+  var watching = Television.new(filter), receiving = Television.new(filter)
+  watching.watch(frame)
+  receiving.receive(frame.encode())
+  expect watching == receiving
+  watching.picture
+}

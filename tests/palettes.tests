@@ -1,19 +1,12 @@
 // Frames that bring their own palettes.
 
-import oldtv { Filter, Frame, Palette, Picture, RowsOutsideFrame, Television }
-import ./helpers { frame_of, is_gray_row, random_frame, random_frame_with_palettes, rgb }
+import oldtv { Filter, Frame, Palette, RowsOutsideFrame, Television }
+import ./helpers {
+  frame_of, is_gray_row, picture_of, random_frame, random_frame_with_palettes, rgb,
+}
 
 const red = rgb(255, 0, 0)
 const blue = rgb(0, 0, 255)
-
-// Returns what a new set shows, which has to be the same for the frame and for its signal.
-fn picture_of(frame: Frame, filter: Filter = :notch) -> Picture {
-  var watching = Television.new(filter), receiving = Television.new(filter)
-  watching.watch(frame)
-  receiving.receive(frame.encode())
-  expect watching == receiving
-  watching.picture
-}
 
 fn filled(index: u8, palette: Palette) -> Frame {
   var frame = frame_of((_, _) => index)
