@@ -1,6 +1,6 @@
 // The hardest frames and signals for the set.
 
-import oldtv { Frame }
+import oldtv { Frame, Palette, Rgb }
 import random
 
 // Noise in all 256 colors, with an alternating wave, is the hardest case for the tables' cache.
@@ -14,6 +14,24 @@ pub fn noise(seed: u64, colors: Int) -> Frame {
 
   frame.alternate_wave()
   frame
+}
+
+pub fn random_colors(count: Size) -> List<Rgb> {
+  var rng = random.new(1)
+  List.filled_by(count, _ => Rgb {
+    red: u8(rng.below(256)),
+    green: u8(rng.below(256)),
+    blue: u8(rng.below(256)),
+  })
+}
+
+// Makes each row a new palette, from the next 256 of the colors.
+pub fn give_each_row_a_palette(edit frame: Frame, colors: [Rgb]) {
+  require colors.size >= 256 * oldtv.frame_height
+
+  for y in 0..oldtv.frame_height {
+    frame.set_rows_palette(y, y, Palette.from_colors(colors[256 * y..256 * (y + 1)]))
+  }
 }
 
 // Starts every pulse a sample early, which gives each line an odd phase. That's the slowest signal.

@@ -2,7 +2,7 @@
 // test/pace.sh runs this as native code, Wasm and JavaScript.
 
 import oldtv { Filter, Frame, Television, samples_per_frame }
-import ./loads { noise, with_early_pulses }
+import ./loads { give_each_row_a_palette, noise, random_colors, with_early_pulses }
 
 const rounds = 6
 const frames_per_round = 5
@@ -31,6 +31,22 @@ fn time_a_frame(edit set: Television, frame: Frame, path: Path) -> Duration {
   best / frames_per_round
 }
 
+// This is the mean of a whole second's frames, and includes making their palettes.
+fn time_new_palettes(edit set: Television, take frame: Frame, path: Path) -> Duration {
+  colors = random_colors(256 * oldtv.frame_height + 60)
+  start = Clock.monotonic()
+  for number in 0..60 {
+    give_each_row_a_palette(edit frame, colors[number..])
+    show(edit set, frame, path)
+  }
+
+  (Clock.monotonic() - start) / 60
+}
+
+fn add_picture(edit checksum: u32, set: Television) {
+  for byte in set.picture.rgba { checksum = checksum *% 31 +% u32(byte) }
+}
+
 fn main() {
   var frame = noise(1, 256), checksum: u32 = 0
   for y in 0..oldtv.frame_height by 16 { frame.rows[y].has_burst = false }
@@ -38,7 +54,16 @@ fn main() {
     for filter in Filter.all {
       var set = Television.new(filter)
       Console.print("{time_a_frame(edit set, frame, path).micros()} us {path.name} {filter.name}")
-      for byte in set.picture.rgba { checksum = checksum *% 31 +% u32(byte) }
+      add_picture(edit checksum, set)
+    }
+  }
+
+  for path in [Path.watch, :receive] {
+    for filter in Filter.all {
+      var set = Television.new(filter)
+      time = time_new_palettes(edit set, frame, path)
+      Console.print("{time.micros()} us new_palettes {path.name} {filter.name}")
+      add_picture(edit checksum, set)
     }
   }
 

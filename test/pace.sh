@@ -1,13 +1,13 @@
 #!/bin/sh
 # The set keeps up with sixty frames a second as native code and as Wasm, and every kind of build
-# draws the same pictures. JavaScript's times are too near the limit to check on a shared machine.
+# draws the same pictures. JavaScript doesn't have to keep up.
 set -eu
 
 folder=$(mktemp -d)
 trap 'rm -rf "$folder"' EXIT
 
 keeps_up() {
-  awk '$2 == "us" { paths++; if ($1 > 1000000 / 60) late++ } END { exit paths != 8 || late }' "$1"
+  awk '$2 == "us" { paths++; if ($1 > 1000000 / 60) late++ } END { exit paths != 12 || late }' "$1"
 }
 
 draws_the_same() {
