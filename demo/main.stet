@@ -1,13 +1,14 @@
-// Saves pictures of one scene, as the console draws it and as a television shows it.
+// Saves pictures of a scene in the built-in palette, and of one in its own colors.
 
 import cli
 import io
 import oldtv { Filter, Frame, Picture, Television }
 import random
 import ./bitmap
+import ./harbor
 import ./scene
 
-// Saves six pictures of a sunset in a folder.
+// Saves six pictures of a sunset, and one of a harbor, in a folder.
 data Options { folder: cli.File }
 
 Options is cli.Cli { folder as "FOLDER" }
@@ -54,5 +55,7 @@ fn main() -> u8 {
   frame.alternate_wave()
   save("{folder}/5-notch-alternating.bmp", watch(frame, :notch))
   save("{folder}/6-comb-alternating.bmp", watch(frame, :comb))
+
+  save("{folder}/7-own-colors.bmp", watch(harbor.buoy(), :notch))
   0
 }

@@ -8,6 +8,15 @@ test "the gray balloon comes out purple and green, and the banner gray" {
   expect picture.pixel(20, 230) == oldtv.color_of(0x03)
 }
 
+test "one red stripe of the buoy is pure above the water line, and dim below it" {
+  frame = harbor.buoy()
+  expect frame.rows[129].pixels[150] == frame.rows[130].pixels[150]
+
+  picture = watch(frame, :notch)
+  expect picture.pixel(300, 129) == oldtv.Rgb { red: 255, green: 0, blue: 2 }
+  expect picture.pixel(300, 130) == oldtv.Rgb { red: 126, green: 16, blue: 48 }
+}
+
 test "a bitmap has its size, and starts at the bottom left" {
   file = bitmap.encode((x, y) => oldtv.Rgb { red: u8(y), green: u8(x % 256), blue: 7 })
   expect file.size == 54 + 3 * 640 * 480 and file.le32(2) == u32(file.size)
