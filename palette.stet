@@ -153,6 +153,12 @@ inline fn rounded(amount: Int, divisor: Int) -> Int {
   (2 * amount + divisor).floor_div(2 * divisor)
 }
 
+// Two indexes are sent with no color wave, at different levels.
+internal fn Palette.has_two_grays(self, first: u8, second: u8) -> Bool {
+  (a, b) = (@entries[first], @entries[second])
+  a.u == 0 and a.v == 0 and b.u == 0 and b.v == 0 and a.y != b.y
+}
+
 pub fn Color.rgb(self) -> Rgb {
   Rgb {
     red: to_byte(4 * @y + 5 * @v),

@@ -76,8 +76,8 @@ pub fn locks_on_again(take set: Television, frames: [Frame], last: Frame) -> Boo
   set.is_locked() and set.is_in_step() and set.picture == fresh.picture
 }
 
-// A console pixel that has its own index for three pixels to each side, and above those, is shown
-// in its palette color.
+// A console pixel that has its own index for three pixels to each side is shown as its palette
+// says. Under a comb, the row above has to send that color there too.
 pub fn flat_areas_keep_their_color(
   frame: Frame,
   filter: Filter,
@@ -86,19 +86,34 @@ pub fn flat_areas_keep_their_color(
   y: Int,
 ) -> Bool {
   require 3 <= x < 317, 0 <= y < 240, frame.rows[y].has_burst
-  require every row in max(y - 1, 0)..y + 1 {
-    every near in x - 3..x + 4 { frame.rows[row].pixels[near] == index }
+  require every near in x - 3..x + 4 { frame.rows[y].pixels[near] == index }
+  require if filter is :comb and y > 0 {
+    every near in x - 3..x + 4 {
+      frame.palette_of(y - 1).entries[frame.rows[y - 1].pixels[near]]
+        == frame.palette_of(y).entries[index]
+    }
   }
 
   claim result
 
   var set = Television.new(filter)
   set.watch(frame)
-  proof model.flat_pixels(model.drawing_of(frame, filter, y), index, x)
+  proof model.flat_pixels(model.drawing_of(frame, filter, y), frame.palette_of(y).entries[index], x)
   proof model.pixel_is_drawn(set.picture.rgba, frame, filter, 2 * x, y)
   proof model.pixel_is_drawn(set.picture.rgba, frame, filter, 2 * x + 1, y)
-  color = oldtv.color_of(index)
+  color = frame.palette_of(y).color_of(index)
   set.picture.pixel(2 * x, y) == color and set.picture.pixel(2 * x + 1, y) == color
+}
+
+// `color_of` is about the palette that a frame has until it's given one. Its first 16 indexes are
+// different grays.
+pub fn the_built_in_palette_is_the_default(frame: Frame, y: Int, index: u8, other: u8) -> Bool {
+  require frame.palettes.is_empty(), 0 <= y < 240
+  claim result
+
+  colors = frame.palette_of(y)
+  colors.color_of(index) == oldtv.color_of(index)
+    and (index >= 16 or other >= 16 or index == other or colors.has_two_grays(index, other))
 }
 
 // Under a notch, any two indexes that take turns along a row are shown as one color.
@@ -120,10 +135,11 @@ pub fn dithering_melts(frame: Frame, x: Int, y: Int) -> Bool {
   every next in 2 * x + 1..2 * x + 4 { set.picture.pixel(next, y) == set.picture.pixel(2 * x, y) }
 }
 
-// Under a notch, any two grays that take turns along a row are shown as a color that isn't gray.
+// Under a notch, any two grays that take turns along a row are shown as a color that isn't gray,
+// unless they're sent alike.
 pub fn stripes_turn_into_colors(frame: Frame, first: u8, second: u8, x: Int, y: Int) -> Bool {
   require 3 <= x < 317, 0 <= y < 240, frame.rows[y].has_burst
-  require first < 16, second < 16, first != second
+  require frame.palette_of(y).has_two_grays(first, second)
   require every near in x - 3..x + 4 {
     frame.rows[y].pixels[near] == if near % 2 == 0 { first } else { second }
   }

@@ -23,9 +23,7 @@ pub spec fn is_flat(line: ColorLine, color: palette.Color, x: Int) -> Bool {
   }
 }
 
-pub proof fn flat_pixels(drawing: Drawing, index: u8, x: Int) {
-  spec flat = palette.colors[index]
-
+pub proof fn flat_pixels(drawing: Drawing, flat: palette.Color, x: Int) {
   require x >= 0,
     drawing.has_color,
     is_flat(drawing.line, flat, x),
@@ -92,7 +90,7 @@ pub proof fn striped_pixels(frame: Frame, first: u8, second: u8, x: Int, y: Int)
   spec drawing = drawing_of(frame, :notch, y)
 
   require 3 <= x < 317, 0 <= y < 240, frame.rows[y].has_burst
-  require first < 16, second < 16, first != second
+  require frame.palette_of(y).has_two_grays(first, second)
   require every near in x - 3..x + 4 {
     frame.rows[y].pixels[near] == if near % 2 == 0 { first } else { second }
   }
@@ -101,7 +99,8 @@ pub proof fn striped_pixels(frame: Frame, first: u8, second: u8, x: Int, y: Int)
     drawing.byte(2 * x + half, 0) != drawing.byte(2 * x + half, 1)
   }
 
-  spec (a, b) = (Int(palette.colors[first].y), Int(palette.colors[second].y))
+  spec colors = frame.palette_of(y).entries
+  spec (a, b) = (Int(colors[first].y), Int(colors[second].y))
   spec swing = if frame.rows[y].is_flipped { b - a } else { a - b }
   prove every at in 2 * x..2 * x + 14 {
     height(drawing.line.window, at) == if (at + 2) % 4 < 2 { a } else { b }
