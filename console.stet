@@ -41,11 +41,16 @@ RowsOutsideFrame is Shown {
 }
 
 // Returns a black frame.
-pub fn Frame.new() -> Frame { Frame { rows: List.filled(height, Row {}) } }
+pub fn Frame.new() -> Frame {
+  claim result.palettes.is_empty()
+
+  Frame { rows: List.filled(height, Row {}) }
+}
 
 // Makes a frame from its palette indexes, row by row from the top left.
 pub fn Frame.from_indexes(indexes: [u8]) -> Frame fails WrongSize {
   claim fails == (indexes.size != width * height)
+  claim if succeeds { result.palettes.is_empty() }
   claim if succeeds {
     every y, row in result.rows { row.is_plain(indexes[y * width..(y + 1) * width]) }
   }
@@ -88,6 +93,7 @@ simd fn rows_of(indexes: [u8]) -> List<Row> {
 // Flips every other row's color wave, as a broadcast does. That lets a comb filter tell upright
 // stripes from colors. If `frame_number` counts up, the dots on colored edges crawl.
 pub fn Frame.alternate_wave(edit self, frame_number: Int = 0) {
+  claim @palettes == old @palettes
   claim every y, row in @rows {
     row == Row { ..(old @rows)[y], is_flipped: (y + frame_number) % 2 != 0 }
   }
@@ -104,12 +110,23 @@ pub fn Frame.palette_of(self, y: Int) -> Palette {
 
 // Gives every row a copy of the palette.
 pub fn Frame.set_palette(edit self, colors: Palette) {
+  claim @rows == old @rows and every y in 0..height { @palette_of(y) == colors }
+
   @palettes = List.filled(height, Frozen.of(colors))
 }
 
 // Gives a copy of the palette to the rows from `first_row` to `last_row`, including both.
 pub fn Frame.set_rows_palette(edit self, first_row: Int, last_row: Int, colors: Palette)
     fails RowsOutsideFrame {
+  claim fails == (min(first_row, last_row) < 0 or max(first_row, last_row) > 239)
+  claim if fails { self == old self }
+  claim @rows == old @rows
+  claim if succeeds {
+    every y in 0..height {
+      @palette_of(y) == if first_row <= y <= last_row { colors } else { (old self).palette_of(y) }
+    }
+  }
+
   if not (0 <= first_row < height and 0 <= last_row < height) {
     fail RowsOutsideFrame { first_row, last_row }
   }

@@ -47,16 +47,33 @@ WrongColorCount is Shown {
 
 // Gives the colors to the indexes from 0 up. The remaining indexes are black.
 pub fn Palette.from_colors(given: [Rgb]) -> Palette fails WrongColorCount {
+  claim if 1 <= given.size <= 256 {
+    succeeds and result.starts_with(given)
+  } else {
+    fails WrongColorCount { count } and count == given.size
+  }
+
   if not (1 <= given.size <= 256) { fail WrongColorCount { count: given.size } }
   Palette.starting_with(given)
 }
 
 internal fn Palette.starting_with(given: [Rgb]) -> Palette {
   require given.size <= 256
+  claim result.starts_with(given)
 
   var entries = [black; 256]
   for index, color in given { entries[index] = Color.from_rgb(color) }
   Palette { entries }
+}
+
+internal spec fn Palette.starts_with(self, given: [Rgb]) -> Bool {
+  every index, entry in @entries {
+    if index < given.size {
+      entry.carries(given[index])
+    } else {
+      entry.y == 0 and entry.u == 0 and entry.v == 0
+    }
+  }
 }
 
 // Returns a copy of the palette that a frame has until it's given another.
@@ -65,11 +82,21 @@ pub fn Palette.built_in() -> Palette { Palette { entries: colors } }
 // Returns the color that the television shows for a flat area of one index.
 pub fn Palette.color_of(self, index: u8) -> Rgb { @entries[index].rgb() }
 
-pub fn Palette.set(edit self, index: u8, color: Rgb) { @entries[index] = Color.from_rgb(color) }
+pub fn Palette.set(edit self, index: u8, color: Rgb) {
+  claim every at, entry in @entries {
+    if at == index { entry.carries(color) } else { entry == (old @entries)[at] }
+  }
+
+  @entries[index] = Color.from_rgb(color)
+}
 
 // Has an index be sent exactly as one of `source`'s is. Setting it to the color that's shown
 // wouldn't do that, since some entries are beyond what a screen can show.
 pub fn Palette.copy_entry(edit self, index: u8, source: Palette, source_index: u8) {
+  claim every at, entry in @entries {
+    entry == if at == index { source.entries[source_index] } else { (old @entries)[at] }
+  }
+
   @entries[index] = source.entries[source_index]
 }
 
@@ -142,7 +169,21 @@ fn rises(first_hue: Hue, swing_of: fn(Color) -> Swing) -> [Rise; 64] {
   all
 }
 
+// This is README.md's formula.
+internal spec fn Color.carries(self, color: Rgb) -> Bool {
+  is_nearest(@y, 12 * color.red + 20 * color.green + 5 * color.blue, 74)
+    and is_nearest(@u, color.blue - 2 * @y, 4)
+    and is_nearest(@v, (color.red - 2 * @y) * 2, 5)
+}
+
+// The quotient is at most a half below `whole`, or less than a half above it.
+spec fn is_nearest(whole: Int, amount: Int, divisor: Int) -> Bool {
+  -divisor <= 2 * (amount - whole * divisor) < divisor
+}
+
 fn Color.from_rgb(color: Rgb) -> Color {
+  claim result.carries(color)
+
   (red, green, blue) = (Int(color.red), Int(color.green), Int(color.blue))
   y = rounded(12 * red + 20 * green + 5 * blue, 74)
   Color { y: u8(y), u: i8(rounded(blue - 2 * y, 4)), v: i8(rounded((red - 2 * y) * 2, 5)) }

@@ -5,6 +5,8 @@ import ./console { Frame }
 import ./filters { Filter }
 import ./model
 import ./oldtv
+import ./palette { Palette }
+import ./picture { Rgb }
 import ./scanning
 import ./television { Television }
 import ./timing
@@ -103,6 +105,26 @@ pub fn flat_areas_keep_their_color(
   proof model.pixel_is_drawn(set.picture.rgba, frame, filter, 2 * x + 1, y)
   color = frame.palette_of(y).color_of(index)
   set.picture.pixel(2 * x, y) == color and set.picture.pixel(2 * x + 1, y) == color
+}
+
+// Each of red, green and blue is within 2 steps of the given color's, and a gray has stayed gray.
+fn is_true_to(shown: Rgb, given: Rgb) -> Bool {
+  (Int(shown.red) - given.red).abs() <= 2
+    and (Int(shown.green) - given.green).abs() <= 2
+    and (Int(shown.blue) - given.blue).abs() <= 2
+    and (shown.red == shown.green == shown.blue or not (given.red == given.green == given.blue))
+}
+
+// A palette says that a color is shown nearly as it was given, whether it was made with it or set.
+pub fn colors_stay_true(given: [Rgb], index: u8, other: Palette) -> Bool {
+  require index < given.size <= 256
+  claim result
+
+  made = Palette.from_colors(given) catch _ { return false }
+  var changed = copy other
+  changed.set(index, given[index])
+  is_true_to(made.color_of(index), given[index])
+    and is_true_to(changed.color_of(index), given[index])
 }
 
 // `color_of` is about the palette that a frame has until it's given one. Its first 16 indexes are

@@ -38,3 +38,16 @@ test "the shortest run of the faintest stripes has a color" {
   frame.rows[0].has_burst = true
   expect stripes_turn_into_colors(frame, first, second, 3, 0)
 }
+
+test "the smallest flat area keeps its color in any palette, and that's the one that was given" (
+  color: Rgb,
+) {
+  var frame = random_frame(1)
+  frame.set_rows_palette(9, 9, Palette.from_colors([color]))
+  frame.set_rows_palette(10, 10, Palette.from_colors([color, color]))
+  frame.rows[9].pixels[..7].fill(0)
+  frame.rows[10].pixels[..7].fill(1)
+  frame.rows[10].has_burst = true
+  expect flat_areas_keep_their_color(frame, :comb, 1, 3, 10)
+  expect colors_stay_true([color], 0, Palette.built_in())
+}
