@@ -63,6 +63,17 @@ pub fn Frame.from_indexes(indexes: [u8]) -> Frame fails WrongSize {
 // by row. Alpha is ignored. The palette has the distinct colors, in the order that they first
 // appear.
 pub fn Frame.from_rgba(rgba: [u8]) -> Frame fails ArtError {
+  spec distinct = art.colors_in(rgba, 320 * 240)
+  claim fails == (rgba.size != 4 * 320 * 240 or distinct.size > 256)
+  claim if succeeds {
+    every y, row in result.rows {
+      result.palette_of(y).starts_with(distinct)
+        and row.has_burst
+        and not row.is_flipped
+        and every x, index in row.pixels { distinct.get(index) == art.color_at(rgba, 320 * y + x) }
+    }
+  }
+
   Art { indexes, colors } = Art.from_rgba(rgba)
   var frame = Frame { rows: rows_of(indexes) }
   frame.set_palette(Palette.starting_with(colors))
