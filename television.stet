@@ -51,7 +51,8 @@ pub fn Television.new(filter: Filter = :notch) -> Television {
   Television { filter, picture: Picture.black(), beam: Beam.new() }
 }
 
-// Returns whether the set is following the signal's timing pulses, and not its own pace.
+// Returns whether the set is following the signal's timing pulses, and not its own pace. If the
+// signal has jumped, the picture can still be out of place until that frame ends.
 pub fn Television.is_locked(self) -> Bool { @beam.is_locked() }
 
 // Shows one frame from a console, with exactly the effect of `receive(frame.encode())`. While the

@@ -82,3 +82,25 @@ test "a new set that's tuned in to the middle of a frame isn't locked before the
   set.receive(random_frame(3).encode()[100 * 912 + each(752, 780, 800)..])
   expect not set.is_locked()
 }
+
+test "after a jump, a set can be locked while its picture is out of place" {
+  samples = random_frame(3).encode()
+  var set = Television.new()
+  set.receive(samples[..100 * 912])
+  set.receive(samples[..50 * 912])
+  expect set.is_locked()
+    and set.picture.rgba[120 * 2560..121 * 2560] == shown(samples).rgba[20 * 2560..21 * 2560]
+}
+
+// The worst noise looks like a burst itself.
+test "a row with no burst stays gray under any noise of 15 levels, but not of 16" {
+  noise = each(15, 16)
+  var frame = frame_of((_, _) => 0x18)
+  frame.rows[0].has_burst = false
+  var samples = frame.encode()
+  for at in 76..140 {
+    samples[19 * 912 + at] = u8(80 + noise * [1, 0, -1, 0][at % 4])
+  }
+
+  expect is_gray_row(shown(samples), 0) == (noise == 15)
+}
