@@ -26,20 +26,48 @@ fn main() {
 }
 ```
 
-For a demo, run `stet build demo/main.stet -o tmp/demo && tmp/demo tmp/pictures`. It saves six BMP pictures of a sunset, whose balloon is drawn only in gray.
+A frame can also bring its own colors, and each row can have a different palette.
+
+```stet
+import io
+import retro/oldtv { Frame, Palette, Rgb, Television }
+
+fn main() {
+  // The file has 320 x 240 pixels of red, green, blue and alpha bytes, in up to 256 colors.
+  var frame = Frame.from_rgba(io.read("harbor.rgba"))
+
+  // Below a water line, the art's first color turns blue, and its second becomes a built-in one.
+  var water = frame.palette_of(0)
+  water.set(0, Rgb { red: 41, green: 173, blue: 255 })
+  water.copy_entry(1, Palette.built_in(), oldtv.color_index(1, 5))
+  frame.set_rows_palette(130, 239, water)
+
+  var set = Television.new(:notch)
+  set.watch(frame)
+  Console.print("{water.color_of(0)}")  // A flat area of it is shown as 42, 174, 254
+}
+```
+
+For a demo, run `stet build demo/main.stet -o tmp/demo && tmp/demo tmp/pictures`. It saves six BMP pictures of a sunset, whose balloon is drawn only in gray, and one of a harbor in its own colors, with a change of palette at the water line.
 
 ## Using it
 | Call | What it does |
 |-|-|
 | `Frame.new()`, `Frame.from_indexes(bytes)` | Makes a frame of 320 x 240 palette indexes. Each of its `rows` has `pixels`, `has_burst` and `is_flipped`. A row without a burst, which is its color reference, is shown in gray. |
-| `color_index(hue, brightness)`, `color_of(index)` | The palette has 16 hues, of which 0 is gray, at 16 brightnesses. Every byte is a color. |
+| `color_index(hue, brightness)`, `color_of(index)` | The built-in palette has 16 hues, of which 0 is gray, at 16 brightnesses. Every byte is a color. A frame has it until it's given another. |
+| `Frame.from_rgba(bytes)` | Makes a frame from finished art, row by row. Alpha is ignored. Its palette has the distinct colors, in the order that they first appear. It fails with `:wrong_size` or `:too_many_colors`. |
+| `Palette.from_colors(colors)`, `Palette.built_in()` | Makes a palette from 1 to 256 `Rgb`s, with the remaining indexes black, or copies the built-in one. Any other count fails with `WrongColorCount`. |
+| `palette.color_of(index)` | The color that a flat area is shown in. That's within 2 steps of the one that you gave. |
+| `palette.set(index, color)`, `palette.copy_entry(index, source, source_index)` | Changes an entry. A copied one is sent exactly as its original is. A frame has its own copy of a palette, so give it the palette again to see the change. |
+| `frame.set_palette(palette)`, `frame.set_rows_palette(first_row, last_row, palette)` | Gives a palette to every row, or to a range that includes both ends. A range that leaves the frame fails with `RowsOutsideFrame`, and changes nothing. |
+| `frame.palette_of(y)` | Returns a copy of a row's palette. |
 | `frame.alternate_wave(frame_number)` | Flips the color wave on every other row. |
 | `frame.encode()` | Returns the signal, a byte for each sample. |
 | `Television.new(filter)` | Makes a set with a `:notch` or `:comb` filter. You can change `set.filter` later. |
 | `set.receive(samples)` | Filters any signal sample by sample, in pieces of any size. |
-| `set.watch(frame)` | Does exactly what `receive(frame.encode())` does, from precomputed tables. A set that's out of step filters the samples until it has locked on again. |
+| `set.watch(frame)` | Does exactly what `receive(frame.encode())` does, from precomputed tables. A set that's out of step filters the samples until it has locked on again, and so does any set for a frame that was given a palette. |
 | `set.picture` | The screen: 640 x 240 pixels, as `rgba` bytes or by `pixel(x, y)`. Show each row twice. |
-| `set.is_locked()`, `set.frames_scanned` | Whether the set is following the pulses, and how many pictures it has finished. |
+| `set.is_locked()`, `set.frames_scanned` | Whether the set is following the pulses, and how many pictures it has finished. Being locked doesn't say where the picture is. After a jump in the signal, the picture can still be out of place until that frame ends. |
 
 The color wave is exactly two pixels long, so patterns of single pixels come out like this:
 
@@ -53,14 +81,17 @@ The color wave is exactly two pixels long, so patterns of single pixels come out
 ## The signal and the set
 A frame has 262 lines of 912 samples. Pulses are at level 0, black at 80 and white at 208. A line has its pulse at samples 0..64, its burst at 76..140 and its picture at 200..840. Lines 0..3 have a long pulse that starts the frame, and lines 19..259 carry the picture. A color rides on its brightness `y` as `u * cosine + v * sine`, on a wave of four samples. The burst is the cosine, 32 high.
 
+Your own color R, G, B is sent as `y = (12R + 20G + 5B) / 74`, `u = (B - 2y) / 4` and `v = (R - 2y) * 2 / 5`. Each is rounded to the nearest whole number, halves upward, and `u` and `v` use the rounded `y`.
+
 - **Lines.** A pulse is a fall to 16 samples that are all below 40. A line ends at the first pulse that's 872 to 916 samples from its start, or else after 916.
 - **Frames.** A frame ends at a long pulse once 259 lines have been scanned, or else after 276. A long pulse is one that's still low at samples 160..176.
 - **Color.** The burst sets the line's phase, to the nearest sample. If it has less than half its strength, or no pulse started the line, the line is gray.
+- **Noise.** Each line's burst is judged alone. It withstands any noise of up to 15 levels either way. Evenly spread random noise can be larger. By calculation, at 30 levels a line with no burst flashes in color about once in 6 million, and at 39, once in 10,000, which is once in 40 frames of such lines. A line with a burst turns gray about a quarter as often.
 - **Filters.** `u` and `v` are the signal times each wave, smoothed by a mean of 8 samples and then of 4. A comb takes the mean of those and the row above's, if both rows have a burst. `y` is the signal less that color's wave, softened by weights of 1, 2 and 1.
 - **Pixels.** Red, green and blue are twice `y + 1.25v`, `y - 0.5u - 0.75v` and `y + 2u`. It's all done in integers, and rounded once.
 
 ## Speed
-Sixty frames a second allows 16.7 ms for each. These are a frame's times on one core of a shared Xeon, for noise in all 256 colors, through either filter. Wasm and JavaScript ran in node 22. To measure your own, run test/pace.sh.
+Sixty frames a second allows 16.7 ms for each. That has to hold natively and as Wasm, but not as JavaScript. These are a frame's times on one core of a shared Xeon, for noise in all 256 colors, through either filter. Wasm and JavaScript ran in node 22. To measure your own, run test/pace.sh.
 
 | | AVX-512 | AVX2 | Wasm | JavaScript |
 |-|-|-|-|-|
@@ -68,35 +99,39 @@ Sixty frames a second allows 16.7 ms for each. These are a frame's times on one 
 | `encode` and `receive` | 0.07 ms | 0.1 ms | 0.5 ms | 8 ms |
 | The same, if every line's pulse is moved by an odd number of samples | 0.4 ms | 0.4 ms | 0.7 ms | 11 ms |
 | The same, one sample at a time | 1.1 ms | 1.2 ms | 2.3 ms | 15 to 17 ms |
+| Making a new palette for every row, and then either path | 0.5 ms | 0.5 ms | 2.2 ms | 23 ms |
 
-**In a browser or in node, build as Wasm.** JavaScript has no vector instructions, so it leaves little of a frame's time for your own work, and in the last case it may fall behind.
+**In a browser or in node, build as Wasm.** JavaScript has no vector instructions, so it leaves little of a frame's time for your own work, and in the last two cases it may fall behind.
 
 `watch` takes less where there are flat areas, dithers or runs of one tile. bench/main.stet times each call more finely. bench/game.stet plays ten minutes of a game, with some noise and breaks in the signal, and reads every picture back. That takes 2.4 s and 1.6 MB, or 3.4 s with only AVX2.
 
 ## What's proved
-These hold for every frame and signal, and whatever the set was shown before.
+These hold for every frame, palette and signal, and whatever the set was shown before.
 
-- **`watch` does exactly what `receive(frame.encode())` does.** It gives the same pixels and leaves the same set. That covers the strips that it copies, and its 16-bit sums. It rests on the tables' entries, each of which is checked when the package is built. A new set is on the table-driven path, where `watch` filters no samples, and `watch` keeps it there.
+- **`watch` does exactly what `receive(frame.encode())` does.** It gives the same pixels and leaves the same set. That covers the strips that it copies, and its 16-bit sums. It rests on the tables' entries, each of which is checked when the package is built. A new set is in step, and `watch` keeps it so, whatever the palettes. While it is, a frame that was given no palette is on the table-driven path, where `watch` filters no samples.
 - **`receive` follows "The signal and the set", above,** to the last byte of the picture, and its vector code gives what the plain filters do. The proof is against that section as it's written out in model.stet (pixels), timing.stet (the beam) and scanning.stet (the whole set).
 - **It makes no difference how a signal is cut into pieces.**
-- **A line with no color reference is gray,** through `receive` or `watch`, until the beam next draws that row. That's a line that no pulse started, or whose burst has less than half its strength along both the cosine and the sine, as any that spans under 32 levels does. On the table-driven path, it's each row without `has_burst`.
+- **A line with no color reference is gray,** through `receive` or `watch`, until the beam next draws that row. That's a line that no pulse started, or whose burst has less than half its strength along both the cosine and the sine, as any that spans under 32 levels does. On a set that's in step, it's each row without `has_burst`. Noise of up to 15 levels either way doesn't change which lines' bursts are strong enough, or their phase.
 - **With no pulses, the set keeps its own pace.** Once 932 samples have come with none below 40, and for as long as that lasts, each 276 lines of 916 samples finish one more picture, and the set isn't locked. Whatever the signal, a scan takes 872 to 916 samples, and a frame isn't cut short before the bottom of the picture.
-- **The set locks on again.** Given a console's frames one after another, by the 21st whole one it's locked, is back on the table-driven path, and shows what a new set would. That's proved of a signal that's just as `encode` made it, and not of a noisy one.
+- **The set locks on again.** Given a console's frames one after another, by the 21st whole one it's locked, is back in step, and shows what a new set would. That's proved of a signal that's just as `encode` made it, and not of a noisy one.
 - **A new set isn't locked until it has had a long pulse,** wherever it joins the signal.
 - **Nothing that you draw looks like a pulse.** `encode` lays out each line as described above, and its vector code gives what the plain version does. No sample is below 40 outside its line's own pulse.
-- **A flat area keeps its palette color, and dithering melts,** on a set that's in step. A pixel is shown in its `color_of` if its row has a burst, and its index goes on for three pixels to each side, in that row and the one above. Under a notch, two indexes that take turns along a row are shown as one color, apart from three pixels at each end.
-- **Fine stripes turn into false colors,** on a set that's in step. Under a notch, two different grays that take turns along a row with a burst aren't shown as gray, apart from three pixels at each end.
+- **A flat area keeps its palette color, and dithering melts,** on a set that's in step. A pixel is shown in its palette's `color_of` if its row has a burst, and its index goes on for three pixels to each side. Under a comb, the row above has to send that color there too. Under a notch, two indexes that take turns along a row are shown as one color, apart from three pixels at each end.
+- **Fine stripes turn into false colors,** on a set that's in step. Under a notch, two grays that are sent at different levels, and take turns along a row with a burst, aren't shown as gray, apart from three pixels at each end.
+- **Your colors are sent by the formula above.** `color_of` is within 2 steps of the color that you gave in each of red, green and blue, and a gray stays gray. `from_colors` refuses exactly the wrong counts. `set` and `copy_entry` change just their entry, and a copy equals its original.
+- **A palette goes to just the rows that you name,** and leaves pixels, bursts and flips alone. `set_rows_palette` refuses exactly the ranges that have an end outside the frame, and then changes nothing.
+- **`from_rgba` gives each pixel its own color's index,** in a palette of the distinct colors in the order that they first appear. It refuses exactly the wrong sizes and the art with over 256 colors.
 - **Nothing can crash the set or hang it.** `watch` and `receive` always return, short of running out of memory, and no index, shift or sum in the package can go wrong.
 - **`from_indexes` fills a frame row by row,** and refuses exactly the wrong sizes. `alternate_wave` flips the odd rows of an even frame and the even rows of an odd one, and changes nothing else.
 
 proved.stet has the rules that take several calls to state, and proofs/ has the lemmas.
 
 ## What's checked as it runs
-The coordinates that you give `pixel`, the arguments of `color_index`, and that a frame whose `rows` you change still has 240. `stet add` also mentions two calls of `panic`, which can only run while the package's tables are built.
+The coordinates that you give `pixel` and `palette_of`, the arguments of `color_index`, and that a frame whose `rows` or `palettes` you change still has 240 rows, and 240 palettes or none. `stet add` also mentions two calls of `panic`, which can only run while the package's tables are built.
 
 ## What's only tested
-- The palette's own colors, and the levels that carry them. The proofs take the palette as it is.
+- The built-in palette's colors, and the levels that carry them. The proofs take that palette as it is.
 - That the three files of the model say what this page does. A second plain model, which shares no code with the package, is compared with `receive` on a sample of each row's pixels, for clean, noisy and spliced signals and for static.
 - Which color stripes or a dither turn into, and what a comb or an alternating wave makes of stripes and checkerboards.
 - That noise which stays clear of the threshold doesn't move the beam or stop it from locking on, and that it catches the next pulse after up to ten missing ones.
-- Sixty frames a second. test/pace.sh fails if a native or Wasm build takes over 16.7 ms on any row of the table above. It also checks that all four builds draw the same pictures of that noise. The gate doesn't check JavaScript's times. bench/js-pace.sh, which is run by hand, checks all but the last row.
+- Sixty frames a second. test/pace.sh fails if a native or Wasm build takes over 16.7 ms on any row of the table above. It also checks that all four builds draw the same pictures of that noise. The gate doesn't check JavaScript's times. bench/js-pace.sh, which is run by hand, checks all but the last two rows.
