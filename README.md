@@ -29,22 +29,22 @@ fn main() {
 A frame can also bring its own colors, and each row can have a different palette.
 
 ```stet
-import io
 import retro/oldtv { Frame, Palette, Rgb, Television }
 
 fn main() {
-  // The file has 320 x 240 pixels of red, green, blue and alpha bytes, in up to 256 colors.
-  var frame = Frame.from_rgba(io.read("harbor.rgba"))
+  // Every pixel of a new frame has index 0. For finished art, use `Frame.from_rgba(bytes)`.
+  var frame = Frame.new()
+  var palette = Palette.from_colors([Rgb { red: 255, green: 0, blue: 0 }])
+  frame.set_palette(palette)
 
-  // Below a water line, the art's first color turns blue, and its second becomes a built-in one.
-  var water = frame.palette_of(0)
-  water.set(0, Rgb { red: 41, green: 173, blue: 255 })
-  water.copy_entry(1, Palette.built_in(), oldtv.color_index(1, 5))
-  frame.set_rows_palette(130, 239, water)
+  // Below a water line, the same index is blue. The rows above it keep the palette as it was.
+  palette.set(0, Rgb { red: 41, green: 173, blue: 255 })
+  frame.set_rows_palette(130, 239, palette)
 
   var set = Television.new(:notch)
   set.watch(frame)
-  Console.print("{water.color_of(0)}")  // A flat area of it is shown as 42, 174, 254
+  Console.print("{set.picture.pixel(320, 129)}")  // 255, 0, 2
+  Console.print("{set.picture.pixel(320, 130)}")  // 42, 174, 254, which is palette.color_of(0)
 }
 ```
 
