@@ -1,21 +1,23 @@
 # Notes
 
 ## Open questions about the spec
-- The spec gives no numbers, so the frame's size, the palette, the signal's timing and the filters' weights are all invented here.
-- Should a range of rows that runs backward, such as 200 to 100, be refused? The ticket only refuses one that leaves the frame. So if both ends are rows of the frame, it's taken to have no rows, and changes nothing.
+- What should a border send in the burst's place, samples 76 to 139, on a row that has no burst? The ticket has it fill that too, but the set would take a colored border's wave for a burst, and show the row in color. That breaks rules 2 and 13. Even the faintest wave would let less noise fake a burst. So the border's brightness is sent there without its wave, which for a gray border is just what the ticket asks.
 
 ## Rules that must always hold
-1. Watching a frame gives me exactly the pixels that filtering its signal sample by sample does, whatever its palettes and whatever the set was shown before.
-2. A line with no color reference is gray, whatever its palette. So is a line whose pulse is missing.
+1. Watching a frame gives me exactly the pixels that filtering its signal sample by sample does, whatever its palettes and its border, and whatever the set was shown before.
+2. A line with no color reference is gray, whatever its palette and its border. So is a line whose pulse is missing.
 3. When the timing pulses disappear, the set keeps scanning at its own pace, and when they come back, it locks on again. A new set doesn't tell me that it's locked before a frame has started.
-4. Nothing that I draw, in any palette, can be mistaken for a timing pulse.
+4. Nothing that I draw, in any palette or as a border, can be mistaken for a timing pulse.
 5. A flat area is shown just as its palette says. That's within 2 steps of the color that I gave, in each of red, green and blue, and a gray stays gray. Under a notch, fine stripes turn into false colors, and dithering melts.
 6. No signal can crash the set, and it makes no difference how I cut a signal into pieces.
 7. The set keeps up with sixty frames a second, natively and as Wasm, even if every row gets a newly made palette in every frame. It needn't as JavaScript.
-8. A frame that's given no palette has the built-in one, and stays on the table-driven path.
+8. A frame that's given no palette has the built-in one. If it has no border either, it stays on the table-driven path.
 9. Changing a palette never changes a frame that was already given it, or the built-in palette. A copied entry is sent exactly as its original is.
 10. A new palette shows in the very next picture, and never disturbs the lock.
 11. Giving rows a palette changes nothing else in the frame, and a range that's refused changes nothing at all.
+12. A flat area in the border's index keeps its color right up to the side of the picture.
+13. A border changes no more than the six pixels at each side of a steady picture.
+14. A frame has no border until I set one, however it was made, and pays nothing for borders in speed. Setting one changes nothing else in the frame, and giving the frame a palette or flipping its rows keeps it.
 
 ## Other rules that a user would notice
 - The screen is never cleared. A row keeps its pixels until the beam next passes over it, so in the middle of a scan the picture has parts of two frames.
@@ -25,7 +27,7 @@
 - The set catches the next pulse after up to ten missing ones. After more, the picture leans until the beam has drifted all the way around, and if it has missed the start of a frame, the picture rolls.
 - A gray line has its color wave filtered out, so losing the burst doesn't bring fine stripes back.
 - A comb lets color bleed down by one row. On the top row, and under a gray one, it works as a notch.
-- The picture fades into the black beside it over the six pixels at each side, which may have colored fringes.
+- The picture fades into its border, or into black if it has none, over the six pixels at each side, which may have colored fringes.
 - Black is always level 80. The set doesn't correct a signal that's offset or weak.
 - A palette belongs to a place in the frame, so it stays there when I move or replace the frame's `rows`.
 - A palette keeps what's sent for each color, and not the color that I gave. So two grays that are one step apart may be sent alike, and then their stripes have no false color.
