@@ -22,6 +22,8 @@ pub data Frame {
   // Each row's palette, or nothing until the frame is given one. They're kept apart from the rows
   // so that a row stays a plain value, which is quicker to make and can go through `copy_from`.
   palettes: List<Frozen<Palette>> = [],
+  // The index that's sent beside each row in place of black, in that row's own palette.
+  border: u8? = none,
 } where rows.size == height and (palettes.is_empty() or palettes.size == height)
 
 pub data WrongSize { size: Size }
@@ -177,6 +179,10 @@ pub fn Frame.encode(self) -> List<u8> {
         blank_line
       }
     )
+
+    if @border is some(index) and @rows.get(y) is some(row) {
+      add_border(edit samples[line * samples_per_line..], row, @palette_of(y).entries[index])
+    }
   }
 
   samples
@@ -199,7 +205,7 @@ internal spec fn Frame.signal(self) -> List<u8> {
 // The level at each sample of each line. This and `Row.level_at` have README.md's numbers and not
 // the code's constants, so that a slip in one of those breaks a proof.
 internal spec fn Frame.level_at(self, line: Int, at: Int) -> u8 {
-  if @rows.get(line - 19) is some(row) { return row.level_at(@palette_of(line - 19), at) }
+  if @rows.get(line - 19) is some(row) { return row.level_at(@palette_of(line - 19), @border, at) }
   if at < signal.pulse_size_of(line) { 0 } else { 80 }
 }
 
@@ -216,7 +222,7 @@ internal fn Row.phase(self) -> Phase {
 }
 
 // The level at each sample of a row's line.
-internal spec fn Row.level_at(self, colors: Palette, at: Int) -> u8 {
+internal spec fn Row.level_at(self, colors: Palette, border: u8?, at: Int) -> u8 {
   quarter = (at + if @is_flipped { 2 } else { 0 }) % 4
   if at < 64 {
     0
@@ -224,6 +230,8 @@ internal spec fn Row.level_at(self, colors: Palette, at: Int) -> u8 {
     u8(80 + 32 * signal.cosine[quarter])
   } else if 200 <= at < 840 {
     colors.entries[@pixels[(at - 200) / 2]].level(quarter)
+  } else if border is some(index) {
+    if 76 <= at < 140 { 80 + colors.entries[index].y } else { colors.entries[index].level(quarter) }
   } else {
     80
   }
@@ -235,7 +243,7 @@ type Levels = [palette.Level; 64]
 // Only the built-in palette has tables that are small enough for a vector.
 internal simd fn picture_line(row: Row) -> Line {
   claim same as plain_picture_line
-  claim every at in 0..samples_per_line { result[at] == row.level_at(Palette.built_in(), at) }
+  claim every at in 0..samples_per_line { result[at] == row.level_at(Palette.built_in(), none, at) }
 
   // Whatever is drawn, the line's only pulse is the one at its start.
   claim every at in 0..samples_per_line {
@@ -264,7 +272,7 @@ internal simd fn picture_line(row: Row) -> Line {
 fn plain_picture_line(row: Row) -> Line { line_in_palette(row, Palette.built_in()) }
 
 fn line_in_palette(row: Row, colors: Palette) -> Line {
-  claim every at in 0..samples_per_line { result[at] == row.level_at(colors, at) }
+  claim every at in 0..samples_per_line { result[at] == row.level_at(colors, none, at) }
 
   // Whatever is drawn, the line's only pulse is the one at its start.
   claim every at in 0..samples_per_line {
@@ -287,6 +295,26 @@ fn line_in_palette(row: Row, colors: Palette) -> Line {
   }
 
   line
+}
+
+// Fills the parts of a row's line that have no pulse, burst or picture.
+fn add_border(edit line: [u8], row: Row, color: palette.Color) {
+  require line.size == samples_per_line
+
+  burst_end = signal.burst_start + signal.burst_size
+  picture_end = signal.picture_start + signal.picture_size
+  fill_with_color(edit line[signal.pulse_size..signal.burst_start], color, row.phase())
+  fill_with_color(edit line[burst_end..signal.picture_start], color, row.phase())
+  fill_with_color(edit line[picture_end..], color, row.phase())
+
+  // A set would take a wave here for a burst, so a row that has none gets only the brightness.
+  if not row.has_burst {
+    line[signal.burst_start..burst_end].fill(signal.black_level + color.y)
+  }
+}
+
+fn fill_with_color(edit samples: [u8], color: palette.Color, phase: Phase) {
+  for at in 0..samples.size { samples[at] = color.level((at + phase) % 4) }
 }
 
 fn line_with_pulse(size: Size) -> Line {

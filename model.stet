@@ -21,23 +21,26 @@ pub spec fn gray(window: Window) -> Drawing {
 }
 
 // The part of a console's line that the filters see.
-pub spec fn line_of(row: Row, colors: Palette) -> ColorLine {
+pub spec fn line_of(row: Row, colors: Palette, border: u8?) -> ColorLine {
   opaque
 
   claim result.phase == row.phase()
   claim every at in 0..filters.window_size {
-    result.window[at] == row.level_at(colors, filters.window_start + at)
+    result.window[at] == row.level_at(colors, border, filters.window_start + at)
   }
 
   var window = [u8(0); filters.window_size]
-  for at in 0..filters.window_size { window[at] = row.level_at(colors, filters.window_start + at) }
+  for at in 0..filters.window_size {
+    window[at] = row.level_at(colors, border, filters.window_start + at)
+  }
+
   ColorLine { window, phase: row.phase() }
 }
 
 pub spec fn line_at(frame: Frame, y: Int) -> ColorLine {
   require 0 <= y < picture.height
 
-  line_of(frame.rows[y], frame.palette_of(y))
+  line_of(frame.rows[y], frame.palette_of(y), frame.border)
 }
 
 // How a set that's in step with the console draws each row of a frame.

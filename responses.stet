@@ -53,7 +53,7 @@ type RowColors = [[HalfColor; planes.size]; 2]
 // Draws the whole picture.
 pub simd fn draw(frame: Frame, filter: Filter, edit rgba: [u8]) {
   require rgba.size == picture.row_size * picture.height
-  proved require frame.palettes.is_empty()
+  proved require frame.palettes.is_empty(), frame.border is none
   claim model.has_rows(rgba, frame, filter, picture.height)
 
   simd512.enable()

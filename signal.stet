@@ -6,8 +6,9 @@
 //   76..140   the burst: 16 cycles of the color wave, as a reference for the line's hues
 //   200..840  the picture: 320 pixels of two samples each
 //
-// The rest of a line is black. The first three lines have a long pulse instead, which marks the
-// start of a frame, and lines 19..259 carry the picture's rows.
+// The first three lines have a long pulse instead, which marks the start of a frame, and lines
+// 19..259 carry the picture's rows. The rest of a line is black, or on a row's line, the frame's
+// border if it has one.
 //
 // The color wave takes four samples, which is exactly two pixels. So stripes that are one pixel
 // wide look just like it, and a television can't tell them from a color.

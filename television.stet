@@ -56,7 +56,7 @@ pub fn Television.new(filter: Filter = :notch) -> Television {
 pub fn Television.is_locked(self) -> Bool { @beam.is_locked() }
 
 // Shows one frame from a console, with exactly the effect of `receive(frame.encode())`. While the
-// set is in step with the console, it takes the pixels of a frame that was given no palette
+// set is in step with the console, it takes the pixels of a frame that has no palette or border
 // from tables, and makes no signal.
 pub fn Television.watch(edit self, frame: Frame) {
   spec all = old @pending + frame.signal()
@@ -78,7 +78,9 @@ pub fn Television.watch(edit self, frame: Frame) {
   }
 
   // Falling back would give the same pixels, so this says that it doesn't.
-  claim if (old self).is_in_step() and frame.palettes.is_empty() { Television.receive never called }
+  claim if (old self).is_in_step() and frame.palettes.is_empty() and frame.border is none {
+    Television.receive never called
+  }
 
   // Until then, its lines or its frames straddle the console's, which the tables don't cover.
   if not @is_in_step() { return @plain_watch(frame) }
@@ -88,6 +90,9 @@ pub fn Television.watch(edit self, frame: Frame) {
 
   // Making tables for another palette would take far longer than filtering its rows does.
   if not frame.palettes.is_empty() { return @plain_watch(frame) }
+
+  // The tables' path has black on both sides of a row.
+  if frame.border is not none { return @plain_watch(frame) }
 
   @picture.draw((edit rgba) => responses.draw(frame, @filter, edit rgba))
   proof model.has_one_picture(@picture.rgba, end.rgba, frame, @filter)

@@ -26,10 +26,11 @@ proof fn console_line(frame: Frame, k: Int) {
   prove timing.is_pulse(line, 912)
 }
 
-proof fn console_burst(row: Row, colors: Palette, line: [u8]) {
-  require line.size == lookahead, every at in 0..912 { line[at] == row.level_at(colors, at) }
+proof fn console_burst(row: Row, colors: Palette, border: u8?, line: [u8]) {
+  require line.size == lookahead,
+    every at in 0..912 { line[at] == row.level_at(colors, border, at) }
   claim timing.burst_phase(line) == if row.has_burst { row.phase() } else { none }
-  claim window_of(line) == model.line_of(row, colors).window
+  claim window_of(line) == model.line_of(row, colors, border).window
 
   spec swing = if not row.has_burst { 0 } else if row.is_flipped { -64 } else { 64 }
   prove every cycles in 0..17 {
@@ -64,7 +65,7 @@ proof fn follows_a_line(state: State, frame: Frame, k: Int) {
   if 19 <= k < 259 {
     spec y = k - 19
     spec drawing = state.drawing(window_of(line), state.beam.burst(line))
-    console_burst(frame.rows[y], frame.palette_of(y), line)
+    console_burst(frame.rows[y], frame.palette_of(y), frame.border, line)
     model.gray_ignores_phase(model.line_at(frame, y))
     prove next.rgba == with_row(state.rgba, y, drawing)
     model.adds_a_row(state.rgba, next.rgba, frame, state.filter, y)

@@ -35,7 +35,9 @@ fn is_table(table: Table, phase: Phase) -> Bool {
 }
 
 // The tables only have the built-in palette's responses.
-spec fn built_in_line(row: Row) -> filters.ColorLine { model.line_of(row, Palette.built_in()) }
+spec fn built_in_line(row: Row) -> filters.ColorLine {
+  model.line_of(row, Palette.built_in(), none)
+}
 
 spec fn are_offsets(offsets: Offsets, row: Row) -> Bool {
   every at in 0..planes.size { offsets[at] == lanes * (row.pixels.get(at - margin) else 0) }

@@ -78,6 +78,7 @@ test "rows of one tile, with a few pixels changed" (seed: u64, filter: Filter) {
 type Step =
   | frame(u64)
   | with_palettes(u64)
+  | with_border(u64, u8)
   | part_of_frame(u16, u8)
   | silence(u16)
   | switch_to(Filter)
@@ -96,6 +97,11 @@ test "the two paths agree whatever the set was shown before" (steps: Steps) {
       }
       :with_palettes(seed) => {
         frame = random_frame_with_palettes(seed)
+        fast.watch(frame)
+        slow.receive(frame.encode())
+      }
+      :with_border(seed, border) => {
+        frame = Frame { ..random_frame(seed), border }
         fast.watch(frame)
         slow.receive(frame.encode())
       }

@@ -1,0 +1,174 @@
+// Frames that have a border.
+
+import oldtv { Filter, Frame, Palette, Television }
+import ./helpers {
+  frame_of, is_gray_row, picture_of, random_frame, random_frame_with_palettes, rgb, shown, white,
+}
+
+const red = rgb(255, 0, 0)
+const shown_sky = rgb(42, 174, 254)
+
+// Border 0 is the sky's own color, 1 is red, and the rest are black.
+fn sky(border: u8?) -> Frame {
+  var frame = Frame.new()
+  frame.set_palette(Palette.from_colors([rgb(41, 173, 255), red]))
+  frame.border = border
+  frame
+}
+
+fn line_of(samples: [u8], line: Int) -> [u8] { samples[line * 912..(line + 1) * 912] }
+
+test "the sky has fringes, until it has a border of its own color" {
+  fringed = picture_of(sky(none))
+  expect fringed.pixel(0, 120) == rgb(65, 83, 199) and fringed.pixel(639, 120) == rgb(17, 148, 123)
+
+  var frame = sky(0)
+  is_flipped = each(false, true)
+  for edit row in frame.rows { row.is_flipped = is_flipped }
+  expect picture_of(frame, each(Filter.all)).rgba == [u8(42), 174, 254, 255].repeat(640 * 240)
+}
+
+test "a red border's samples, worked by hand" {
+  var frame = sky(1)
+  frame.rows[1].is_flipped = true
+  (samples, plain) = (frame.encode(), sky(none).encode())
+  line = line_of(samples, 19)
+  expect line[60..64] == [0, 0, 0, 0] and line[76..80] == [112, 80, 48, 80]
+  expect line[200..204] == [179, 111, 123, 191]
+  for at in [64, 140, 840, 908] {
+    expect line[at..at + 4] == [101, 190, 141, 52]
+    expect line_of(samples, 20)[at..at + 4] == [141, 52, 101, 190]
+  }
+
+  expect samples[..19 * 912] == plain[..19 * 912] and samples[259 * 912..] == plain[259 * 912..]
+}
+
+test "a red border tints the sky's sides, and a black one is the same as none" {
+  picture = picture_of(sky(1), each(Filter.all))
+  expect picture.pixel(0, 120) == rgb(146, 59, 155)
+  expect picture.pixel(639, 120) == rgb(139, 150, 147)
+  for x in 5..=634 { expect picture.pixel(x, 120) == shown_sky }
+  expect sky(2).encode() == sky(none).encode()
+}
+
+test "a water line carries on into the border" {
+  var frame = Frame.new()
+  frame.border = 0
+  frame.set_rows_palette(0, 119, Palette.from_colors([red]))
+  frame.set_rows_palette(120, 239, Palette.from_colors([rgb(0, 0, 255)]))
+  expect frame.border == 0
+
+  (notch, comb) = (picture_of(frame), picture_of(frame, :comb))
+  expect notch.pixel(0, 119) == rgb(255, 0, 2) and notch.pixel(0, 120) == rgb(0, 0, 254)
+  expect comb.pixel(0, 120) == rgb(140, 13, 142) and comb.pixel(0, 121) == rgb(0, 0, 254)
+}
+
+test "a border comes and goes in the very next picture, and the set stays locked" {
+  var frame = frame_of((_, _) => 88), set = Television.new()
+  expect frame.border is none
+
+  is_watching = each(true, false)
+  borders: List<u8?> = [none, 88, none]
+  for border in borders {
+    frame.border = border
+    if is_watching { set.watch(frame) } else { set.receive(frame.encode()) }
+    expect set.is_locked()
+    expect set.picture.pixel(0, 120)
+      == if border is none { rgb(178, 58, 131) } else { rgb(236, 80, 120) }
+  }
+
+  expect set.frames_scanned == 3
+}
+
+test "the border shows when the picture leans" {
+  var frame = Frame.new(), set = Television.new()
+  has_border = each(true, false)
+  if has_border { frame.border = white }
+  set.receive(frame.encode().map(level => if level == 0 { 80 } else { level }))
+  expect not set.is_locked() and set.picture.pixel(320, 0) == rgb(0, 0, 0)
+  expect set.picture.pixel(540, 0) == if has_border { rgb(255, 255, 255) } else { rgb(0, 0, 0) }
+}
+
+test "a frame has no border until it's set, and then keeps it" {
+  var frame = match each(0..3) {
+    0 => Frame.new()
+    1 => Frame.from_indexes(List.filled(320 * 240, u8(7)))
+    else => Frame.from_rgba(List.filled(4 * 320 * 240, u8(7)))
+  }
+
+  expect frame.border is none
+  frame.border = 9
+  frame.set_rows_palette(5, 6, Palette.from_colors([red]))
+  frame.set_palette(Palette.built_in())
+  frame.alternate_wave()
+  expect frame.border == 9
+}
+
+// Where a burst is missing, the border is the middle of its wave.
+test "the border is sent as a pixel of its index is, and the rest as it was" (
+  seed: u64,
+  index: u8,
+) {
+  plain = if each(true, false) { random_frame(seed) } else { random_frame_with_palettes(seed) }
+  samples = Frame { ..plain, border: index }.encode()
+
+  var flat = copy plain, expected = plain.encode()
+  for edit row in flat.rows { row.pixels.fill(index) }
+  flat_samples = flat.encode()
+  for y, row in plain.rows {
+    start = (19 + y) * 912
+    for (from, to) in [(64, 76), (140, 200), (840, 912)] {
+      for at in from..to { expected[start + at] = flat_samples[start + 200 + at % 4] }
+    }
+
+    if not row.has_burst {
+      mean = (Int(flat_samples[start + 200]) + flat_samples[start + 202]) / 2
+      expected[start + 76..start + 140].fill(u8(mean))
+    }
+  }
+
+  expect samples == expected
+}
+
+test "on a row with no burst, a gray border fills the burst's place too" {
+  var frame = Frame { ..Frame.new(), border: white }
+  frame.rows[0].has_burst = false
+  expect line_of(frame.encode(), 19)[64..200].all(level => level == 208)
+}
+
+test "a colored border isn't taken for a burst" {
+  var frame = sky(1)
+  frame.rows[120].has_burst = false
+  expect is_gray_row(picture_of(frame, each(Filter.all)), 120)
+  expect line_of(frame.encode(), 19 + 120)[72..144]
+    == [u8(101), 190, 141, 52] + [u8(121)].repeat(64) + [u8(101), 190, 141, 52]
+}
+
+// This border's wave is one level high, which with that noise would be just enough for a burst.
+test "the faintest border doesn't help noise of 15 levels to fake a burst" {
+  var frame = Frame { ..Frame.new(), border: 1 }
+  frame.set_palette(Palette.from_colors([red, rgb(100, 100, 104)]))
+  frame.rows[0].has_burst = false
+  var samples = frame.encode()
+  expect line_of(samples, 19)[64..68] == [131, 130, 129, 130]
+
+  for at in 19 * 912 + 76..19 * 912 + 140 {
+    samples[at] = u8(samples[at] + 15 * [1, 0, -1, 0][at % 4])
+  }
+
+  expect is_gray_row(shown(samples), 0)
+}
+
+test "a border changes only six pixels at each side, and leaves gray rows gray" (
+  seed: u64,
+  border: u8,
+  filter: Filter,
+) {
+  frame = random_frame_with_palettes(seed)
+  (plain, bordered) = (picture_of(frame, filter), picture_of(Frame { ..frame, border }, filter))
+  for y, row in frame.rows {
+    (from, to) = (4 * (640 * y + 6), 4 * (640 * y + 634))
+    expect bordered.rgba[from..to] == plain.rgba[from..to]
+    expect row.has_burst or is_gray_row(bordered, y)
+  }
+}
