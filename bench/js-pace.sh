@@ -10,5 +10,5 @@ stet build bench/pace.stet --js "$folder"
 node "$folder/pace.js" | awk '
   { print }
   $2 == "us" && $3 != "single_samples" && $3 != "new_palettes" { paths++; if ($1 > 1000000 / 60) late++ }
-  END { exit paths != 6 || late }
+  END { exit paths != 8 || late }
 '

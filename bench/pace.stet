@@ -67,5 +67,17 @@ fn main() {
     }
   }
 
+  // A border takes a frame off the table-driven path, and is sent in each row's own palette.
+  frame.border = 0x18
+  for filter in Filter.all {
+    var set = Television.new(filter)
+    Console.print("{time_a_frame(edit set, frame, :watch).micros()} us border {filter.name}")
+    add_picture(edit checksum, set)
+
+    time = time_new_palettes(edit set, frame, :watch)
+    Console.print("{time.micros()} us new_palettes border {filter.name}")
+    add_picture(edit checksum, set)
+  }
+
   Console.print("pictures {checksum}")
 }

@@ -7,7 +7,7 @@ folder=$(mktemp -d)
 trap 'rm -rf "$folder"' EXIT
 
 keeps_up() {
-  awk '$2 == "us" { paths++; if ($1 > 1000000 / 60) late++ } END { exit paths != 12 || late }' "$1"
+  awk '$2 == "us" { paths++; if ($1 > 1000000 / 60) late++ } END { exit paths != 16 || late }' "$1"
 }
 
 draws_the_same() {
