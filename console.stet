@@ -179,13 +179,20 @@ pub fn Frame.encode(self) -> List<u8> {
         blank_line
       }
     )
-
-    if @border is some(index) and @rows.get(y) is some(row) {
-      add_border(edit samples[line * samples_per_line..], row, @palette_of(y).entries[index])
-    }
   }
 
+  if @border is some(index) { @add_border(edit samples, index) }
   samples
+}
+
+// This is a pass of its own, so that a frame with no border doesn't pay for it on each line.
+fn Frame.add_border(self, edit samples: [u8], index: u8) {
+  require samples.size == signal.samples_per_frame
+
+  for y, row in @rows {
+    start = (signal.first_picture_line + y) * samples_per_line
+    fill_blanks(edit samples[start..start + samples_per_line], row, @palette_of(y).entries[index])
+  }
 }
 
 internal spec fn Frame.signal(self) -> List<u8> {
@@ -298,7 +305,7 @@ fn line_in_palette(row: Row, colors: Palette) -> Line {
 }
 
 // Fills the parts of a row's line that have no pulse, burst or picture.
-fn add_border(edit line: [u8], row: Row, color: palette.Color) {
+fn fill_blanks(edit line: [u8], row: Row, color: palette.Color) {
   require line.size == samples_per_line
 
   burst_end = signal.burst_start + signal.burst_size
