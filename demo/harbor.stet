@@ -23,6 +23,7 @@ pub fn buoy() -> Frame {
   }
 
   var frame = Frame.from_rgba(rgba)
+  frame.border = frame.rows[0].pixels[0]  // The top left corner is sky.
   var water = frame.palette_of(water_line)
   for index in u8(0)..=255 { water.set(index, under_water(water.color_of(index))) }
   frame.set_rows_palette(water_line, oldtv.frame_height - 1, water)

@@ -17,6 +17,15 @@ test "one red stripe of the buoy is pure above the water line, and dim below it"
   expect picture.pixel(300, 130) == oldtv.Rgb { red: 126, green: 16, blue: 48 }
 }
 
+test "the harbor's sky and water have no fringe at either side" {
+  picture = watch(harbor.buoy(), :notch)
+  for x in 0..640 {
+    expect picture.pixel(x, 10) == oldtv.Rgb { red: 42, green: 174, blue: 254 }
+  }
+
+  for x in [0, 639] { expect picture.pixel(x, 140) == picture.pixel(100, 140) }
+}
+
 test "a bitmap has its size, and starts at the bottom left" {
   file = bitmap.encode((x, y) => oldtv.Rgb { red: u8(y), green: u8(x % 256), blue: 7 })
   expect file.size == 54 + 3 * 640 * 480 and file.le32(2) == u32(file.size)
