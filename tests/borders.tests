@@ -1,6 +1,7 @@
 // Frames that have a border.
 
 import oldtv { Filter, Frame, Palette, Television }
+import random
 import ./helpers {
   frame_of, is_gray_row, picture_of, random_frame, random_frame_with_palettes, rgb, shown, white,
 }
@@ -171,4 +172,29 @@ test "a border changes only six pixels at each side, and leaves gray rows gray" 
     expect bordered.rgba[from..to] == plain.rgba[from..to]
     expect row.has_burst or is_gray_row(bordered, y)
   }
+}
+
+// Red's last sample before the pulse is 52, where black's is 80.
+test "noise that takes a border under the threshold moves that row by a pixel" {
+  var frame = sky(1)
+  frame.rows[100].pixels[160] = 1
+  var samples = frame.encode()
+  clean = shown(samples)
+  noise = each<u8>(12, 13)
+  samples[(19 + 100) * 912 - 1] -= noise
+
+  picture = shown(samples)
+  shift = if noise == 13 { 1 } else { 0 }
+  for x in 0..639 { expect picture.pixel(x + shift, 100) == clean.pixel(x, 100) }
+  expect picture.rgba[101 * 2560..] == clean.rgba[101 * 2560..]
+}
+
+test "the set locks on through noise with any border, wherever it joins" (seed: u64, border: u8) {
+  set_time_limit(120s)
+  var rng = random.new(seed), set = Television.new()
+  clean = Frame { ..random_frame_with_palettes(seed), border }.encode()
+  noisy = clean.map(level => u8((level + rng.below(31) - 15).clamp(0, 255)))
+  set.receive(noisy[rng.below(noisy.size)..])
+  for _ in 0..21 { set.receive(noisy) }
+  expect set.is_locked() and set.picture == shown(noisy)
 }
