@@ -44,7 +44,7 @@ RowsOutsideFrame is Shown {
 
 // Returns a black frame.
 pub fn Frame.new() -> Frame {
-  claim result.palettes.is_empty()
+  claim result.palettes.is_empty() and result.border is none
 
   Frame { rows: List.filled(height, Row {}) }
 }
@@ -52,7 +52,7 @@ pub fn Frame.new() -> Frame {
 // Makes a frame from its palette indexes, row by row from the top left.
 pub fn Frame.from_indexes(indexes: [u8]) -> Frame fails WrongSize {
   claim fails == (indexes.size != width * height)
-  claim if succeeds { result.palettes.is_empty() }
+  claim if succeeds { result.palettes.is_empty() and result.border is none }
   claim if succeeds {
     every y, row in result.rows { row.is_plain(indexes[y * width..(y + 1) * width]) }
   }
@@ -67,6 +67,7 @@ pub fn Frame.from_indexes(indexes: [u8]) -> Frame fails WrongSize {
 pub fn Frame.from_rgba(rgba: [u8]) -> Frame fails ArtError {
   spec distinct = art.colors_in(rgba, 320 * 240)
   claim fails == (rgba.size != 4 * 320 * 240 or distinct.size > 256)
+  claim if succeeds { result.border is none }
   claim if succeeds {
     every y, row in result.rows {
       result.palette_of(y).starts_with(distinct)
@@ -106,7 +107,7 @@ simd fn rows_of(indexes: [u8]) -> List<Row> {
 // Flips every other row's color wave, as a broadcast does. That lets a comb filter tell upright
 // stripes from colors. If `frame_number` counts up, the dots on colored edges crawl.
 pub fn Frame.alternate_wave(edit self, frame_number: Int = 0) {
-  claim @palettes == old @palettes
+  claim @palettes == old @palettes and @border == old @border
   claim every y, row in @rows {
     row == Row { ..(old @rows)[y], is_flipped: (y + frame_number) % 2 != 0 }
   }
@@ -124,6 +125,7 @@ pub fn Frame.palette_of(self, y: Int) -> Palette {
 // Gives every row a copy of the palette.
 pub fn Frame.set_palette(edit self, colors: Palette) {
   claim @rows == old @rows and every y in 0..height { @palette_of(y) == colors }
+  claim @border == old @border
 
   @palettes = List.filled(height, Frozen.of(colors))
 }
@@ -133,7 +135,7 @@ pub fn Frame.set_rows_palette(edit self, first_row: Int, last_row: Int, colors: 
     fails RowsOutsideFrame {
   claim fails == (min(first_row, last_row) < 0 or max(first_row, last_row) > 239)
   claim if fails { self == old self }
-  claim @rows == old @rows
+  claim @rows == old @rows and @border == old @border
   claim if succeeds {
     every y in 0..height {
       @palette_of(y) == if first_row <= y <= last_row { colors } else { (old self).palette_of(y) }
@@ -162,7 +164,7 @@ pub fn Frame.encode(self) -> List<u8> {
   for line in 0..signal.lines_per_frame {
     invariant samples.size == line * samples_per_line
     invariant every at in 0..samples.size {
-      samples[at] == @level_at(at / samples_per_line, at % samples_per_line)
+      samples[at] == @without_border().level_at(at / samples_per_line, at % samples_per_line)
     }
 
     y = line - signal.first_picture_line
@@ -188,10 +190,25 @@ pub fn Frame.encode(self) -> List<u8> {
 // This is a pass of its own, so that a frame with no border doesn't pay for it on each line.
 fn Frame.add_border(self, edit samples: [u8], index: u8) {
   require samples.size == signal.samples_per_frame
+  proved require @border == index, @has_border_above(samples, 0)
+  claim @has_border_above(samples, height)
 
   for y, row in @rows {
+    invariant @has_border_above(samples, y)
+
     start = (signal.first_picture_line + y) * samples_per_line
     fill_blanks(edit samples[start..start + samples_per_line], row, @palette_of(y).entries[index])
+  }
+}
+
+spec fn Frame.without_border(self) -> Frame { Frame { ..self, border: none } }
+
+// The samples are the frame's signal, but only the rows above y have their border so far.
+spec fn Frame.has_border_above(self, samples: [u8], y: Int) -> Bool {
+  every at in 0..samples.size {
+    line = at / samples_per_line
+    frame = if line < signal.first_picture_line + y { self } else { @without_border() }
+    samples[at] == frame.level_at(line, at % samples_per_line)
   }
 }
 
@@ -238,6 +255,7 @@ internal spec fn Row.level_at(self, colors: Palette, border: u8?, at: Int) -> u8
   } else if 200 <= at < 840 {
     colors.entries[@pixels[(at - 200) / 2]].level(quarter)
   } else if border is some(index) {
+    // Where a burst is missing, the border has no wave.
     if 76 <= at < 140 { 80 + colors.entries[index].y } else { colors.entries[index].level(quarter) }
   } else {
     80

@@ -72,7 +72,7 @@ pub fn Television.watch(edit self, frame: Frame) {
     every y, row in frame.rows { row.has_burst or scanning.is_gray_row(@picture.rgba, y) }
   }
 
-  // A set that's in step stays in step, and shows the whole frame, whatever its palettes.
+  // A set that's in step stays in step, and shows the whole frame, whatever is in it.
   claim if (old self).is_in_step() {
     @is_in_step() and model.has_rows(@picture.rgba, frame, @filter, picture.height)
   }
@@ -87,6 +87,7 @@ pub fn Television.watch(edit self, frame: Frame) {
 
   proof scanning.follows_a_frame(@state(), @pending, frame)
   proof scanning.shows_gray_rows(end.rgba, frame, @filter)
+  proof scanning.leaves_gray_rows(@state(), all)
 
   // Making tables for another palette would take far longer than filtering its rows does.
   if not frame.palettes.is_empty() { return @plain_watch(frame) }
@@ -96,6 +97,7 @@ pub fn Television.watch(edit self, frame: Frame) {
 
   @picture.draw((edit rgba) => responses.draw(frame, @filter, edit rgba))
   proof model.has_one_picture(@picture.rgba, end.rgba, frame, @filter)
+  prove @has_gray_rows(@beam, all)
   @count_frame()
   @beam = Beam.locked_at_last_line()
   @pending.clear()
