@@ -78,8 +78,16 @@ pub fn locks_on_again(take set: Television, frames: [Frame], last: Frame) -> Boo
   set.is_locked() and set.is_in_step() and set.picture == fresh.picture
 }
 
+// The index of a console pixel, or past either end of its row, the border's.
+fn index_at(frame: Frame, x: Int, y: Int) -> u8? {
+  require 0 <= y < 240
+
+  if 0 <= x < 320 { frame.rows[y].pixels[x] } else { frame.border }
+}
+
 // A console pixel that has its own index for three pixels to each side is shown as its palette
-// says. Under a comb, the row above has to send that color there too.
+// says. The border counts, so that holds right up to the side of the picture. Under a comb, the row
+// above has to send that color there too.
 pub fn flat_areas_keep_their_color(
   frame: Frame,
   filter: Filter,
@@ -87,12 +95,12 @@ pub fn flat_areas_keep_their_color(
   x: Int,
   y: Int,
 ) -> Bool {
-  require 3 <= x < 317, 0 <= y < 240, frame.rows[y].has_burst
-  require every near in x - 3..x + 4 { frame.rows[y].pixels[near] == index }
+  require 0 <= x < 320, 0 <= y < 240, frame.rows[y].has_burst
+  require every near in x - 3..x + 4 { index_at(frame, near, y) == index }
   require if filter is :comb and y > 0 {
     every near in x - 3..x + 4 {
-      frame.palette_of(y - 1).entries[frame.rows[y - 1].pixels[near]]
-        == frame.palette_of(y).entries[index]
+      index_at(frame, near, y - 1) is some(above)
+        and frame.palette_of(y - 1).entries[above] == frame.palette_of(y).entries[index]
     }
   }
 
@@ -105,6 +113,31 @@ pub fn flat_areas_keep_their_color(
   proof model.pixel_is_drawn(set.picture.rgba, frame, filter, 2 * x + 1, y)
   color = frame.palette_of(y).color_of(index)
   set.picture.pixel(2 * x, y) == color and set.picture.pixel(2 * x + 1, y) == color
+}
+
+// Setting, changing or removing a border leaves all but the six pixels at each side as they were.
+pub fn borders_change_only_the_sides(
+  frame: Frame,
+  border: u8?,
+  filter: Filter,
+  x: Int,
+  y: Int,
+) -> Bool {
+  require 6 <= x < 634, 0 <= y < 240
+  claim result
+
+  var changed = copy frame, before = Television.new(filter), after = Television.new(filter)
+  changed.border = border
+  before.watch(frame)
+  after.watch(changed)
+  proof model.only_near_samples_count(
+    model.drawing_of(frame, filter, y),
+    model.drawing_of(changed, filter, y),
+    x,
+  )
+  proof model.pixel_is_drawn(before.picture.rgba, frame, filter, x, y)
+  proof model.pixel_is_drawn(after.picture.rgba, changed, filter, x, y)
+  before.picture.pixel(x, y) == after.picture.pixel(x, y)
 }
 
 // Each of red, green and blue is within 2 steps of the given color's, and a gray has stayed gray.

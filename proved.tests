@@ -51,3 +51,15 @@ test "the smallest flat area keeps its color in any palette, and that's the one 
   expect flat_areas_keep_their_color(frame, :comb, 1, 3, 10)
   expect colors_stay_true([color], 0, Palette.built_in())
 }
+
+test "the smallest flat area in the border's index keeps its color at either side" (index: u8) {
+  var frame = Frame { ..random_frame(1), border: index }
+  for y in 9..=10 {
+    frame.rows[y].pixels[..4].fill(index)
+    frame.rows[y].pixels[316..].fill(index)
+  }
+
+  frame.rows[10].has_burst = true
+  expect flat_areas_keep_their_color(frame, :comb, index, each(0, 319), 10)
+  expect borders_change_only_the_sides(frame, none, :comb, each(6, 633), 10)
+}

@@ -1,4 +1,4 @@
-// What the model makes of flat areas and dithers.
+// What the model makes of flat areas, dithers and borders.
 
 part of model
 
@@ -109,4 +109,30 @@ pub proof fn striped_pixels(frame: Frame, first: u8, second: u8, x: Int, y: Int)
   prove every at in 2 * x + 5..2 * x + 9 {
     drawing.u(at) == 16 * swing and drawing.v(at) == 16 * swing and drawing.luma(at) == 16 * (a + b)
   }
+}
+
+// Two lines have the same phase, and the same samples in reach of pixel x.
+pub spec fn agree_near(a: ColorLine, b: ColorLine, x: Int) -> Bool {
+  a.phase == b.phase
+    and every at in x..x + 2 * filters.reach + 1 { height(a.window, at) == height(b.window, at) }
+}
+
+// A pixel depends on no sample that's out of its reach.
+pub proof fn only_near_samples_count(a: Drawing, b: Drawing, x: Int) {
+  require x >= 0, a.has_color == b.has_color
+  require agree_near(a.line, b.line, x), agree_near(a.partner, b.partner, x)
+  claim every channel in 0..3 { a.byte(x, channel) == b.byte(x, channel) }
+
+  prove every at in x + filters.reach - 1..x + filters.reach + 2 {
+    a.u(at) == b.u(at) and a.v(at) == b.v(at) and a.luma(at) == b.luma(at)
+  } by {
+    colors_agree(a.line, b.line, x, at)
+    colors_agree(a.partner, b.partner, x, at)
+  }
+}
+
+proof fn colors_agree(a: ColorLine, b: ColorLine, x: Int, at: Int) {
+  require x >= 0, agree_near(a, b, x), x + filters.reach - 1 <= at < x + filters.reach + 2
+  claim color(a.window, a.phase, at) == color(b.window, b.phase, at)
+  claim color(a.window, a.phase + 3, at) == color(b.window, b.phase + 3, at)
 }
