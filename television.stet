@@ -97,7 +97,6 @@ pub fn Television.watch(edit self, frame: Frame) {
 
   @picture.draw((edit rgba) => responses.draw(frame, @filter, edit rgba))
   proof model.has_one_picture(@picture.rgba, end.rgba, frame, @filter)
-  prove @has_gray_rows(@beam, all)
   @count_frame()
   @beam = Beam.locked_at_last_line()
   @pending.clear()

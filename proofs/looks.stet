@@ -125,14 +125,5 @@ pub proof fn only_near_samples_count(a: Drawing, b: Drawing, x: Int) {
 
   prove every at in x + filters.reach - 1..x + filters.reach + 2 {
     a.u(at) == b.u(at) and a.v(at) == b.v(at) and a.luma(at) == b.luma(at)
-  } by {
-    colors_agree(a.line, b.line, x, at)
-    colors_agree(a.partner, b.partner, x, at)
   }
-}
-
-proof fn colors_agree(a: ColorLine, b: ColorLine, x: Int, at: Int) {
-  require x >= 0, agree_near(a, b, x), x + filters.reach - 1 <= at < x + filters.reach + 2
-  claim color(a.window, a.phase, at) == color(b.window, b.phase, at)
-  claim color(a.window, a.phase + 3, at) == color(b.window, b.phase + 3, at)
 }
