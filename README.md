@@ -48,7 +48,24 @@ fn main() {
 }
 ```
 
-For a demo, run `stet build demo/main.stet -o tmp/demo && tmp/demo tmp/pictures`. It saves six BMP pictures of a sunset, whose balloon is drawn only in gray, and one of a harbor in its own colors, with a change of palette at the water line.
+A scene that reaches the side of the picture fades into the black beside it, with a colored fringe. A border sends one of the frame's indexes there instead.
+
+```stet
+import retro/oldtv { Frame, Palette, Rgb, Television }
+
+fn main() {
+  var frame = Frame.new(), set = Television.new(:notch)
+  frame.set_palette(Palette.from_colors([Rgb { red: 41, green: 173, blue: 255 }]))
+  set.watch(frame)
+  Console.print("{set.picture.pixel(0, 120)}")  // A purple fringe: 65, 83, 199
+
+  frame.border = 0  // Set it to none to take it away.
+  set.watch(frame)
+  Console.print("{set.picture.pixel(0, 120)}")  // 42, 174, 254, like the rest of the sky
+}
+```
+
+For a demo, run `stet build demo/main.stet -o tmp/demo && tmp/demo tmp/pictures`. It saves six BMP pictures of a sunset, whose balloon is drawn only in gray, and one of a harbor in its own colors, with a change of palette at the water line and a border in its sky's index.
 
 ## Using it
 | Call | What it does |
@@ -59,13 +76,14 @@ For a demo, run `stet build demo/main.stet -o tmp/demo && tmp/demo tmp/pictures`
 | `Palette.from_colors(colors)`, `Palette.built_in()` | Makes a palette from 1 to 256 `Rgb`s, with the remaining indexes black, or copies the built-in one. Any other count fails with `WrongColorCount`. |
 | `palette.color_of(index)` | The color that a flat area is shown in. That's within 2 steps of the one that you gave. |
 | `palette.set(index, color)`, `palette.copy_entry(index, source, source_index)` | Changes an entry. A copied one is sent exactly as its original is. A frame has its own copy of a palette, so give it the palette again to see the change. |
-| `frame.set_palette(palette)`, `frame.set_rows_palette(first_row, last_row, palette)` | Gives a palette to every row, or to a range that includes both ends. A range that leaves the frame fails with `RowsOutsideFrame`, and changes nothing. |
+| `frame.set_palette(palette)`, `frame.set_rows_palette(first_row, last_row, palette)` | Gives a palette to every row, or to a range that includes both ends. A range that leaves the frame fails with `RowsOutsideFrame`, and changes nothing. A backward range inside the frame, such as 200 to 100, has no rows and changes nothing. |
 | `frame.palette_of(y)` | Returns a copy of a row's palette. |
+| `frame.border` | One palette index for the whole frame, or `none`, as it is until you set it. It's sent beside each row, in that row's palette. The picture is still 640 x 240, so a border only shows in the six pixels at each side, or when the picture leans. |
 | `frame.alternate_wave(frame_number)` | Flips the color wave on every other row. |
 | `frame.encode()` | Returns the signal, a byte for each sample. |
 | `Television.new(filter)` | Makes a set with a `:notch` or `:comb` filter. You can change `set.filter` later. |
 | `set.receive(samples)` | Filters any signal sample by sample, in pieces of any size. |
-| `set.watch(frame)` | Does exactly what `receive(frame.encode())` does, from precomputed tables. A set that's out of step filters the samples until it has locked on again, and so does any set for a frame that was given a palette. |
+| `set.watch(frame)` | Does exactly what `receive(frame.encode())` does, from precomputed tables. A set that's out of step filters the samples until it has locked on again, and so does any set for a frame that was given a palette or has a border. |
 | `set.picture` | The screen: 640 x 240 pixels, as `rgba` bytes or by `pixel(x, y)`. Show each row twice. |
 | `set.is_locked()`, `set.frames_scanned` | Whether the set is following the pulses, and how many pictures it has finished. Being locked doesn't say where the picture is. After a jump in the signal, the picture can still be out of place until that frame ends. |
 
@@ -81,12 +99,14 @@ The color wave is exactly two pixels long, so patterns of single pixels come out
 ## The signal and the set
 A frame has 262 lines of 912 samples. Pulses are at level 0, black at 80 and white at 208. A line has its pulse at samples 0..64, its burst at 76..140 and its picture at 200..840. Lines 0..3 have a long pulse that starts the frame, and lines 19..259 carry the picture. A color rides on its brightness `y` as `u * cosine + v * sine`, on a wave of four samples. The burst is the cosine, 32 high.
 
+The rest of a line is black, unless it carries a row and the frame has a border. Then each of those samples is what a pixel of the border's index would send there, in the row's palette and with its flip. There's one exception. A row with no burst sends only the border's `y` at 76..140, since the set would take a wave there for a burst.
+
 Your own color R, G, B is sent as `y = (12R + 20G + 5B) / 74`, `u = (B - 2y) / 4` and `v = (R - 2y) * 2 / 5`. Each is rounded to the nearest whole number, halves upward, and `u` and `v` use the rounded `y`.
 
 - **Lines.** A pulse is a fall to 16 samples that are all below 40. A line ends at the first pulse that's 872 to 916 samples from its start, or else after 916.
 - **Frames.** A frame ends at a long pulse once 259 lines have been scanned, or else after 276. A long pulse is one that's still low at samples 160..176.
 - **Color.** The burst sets the line's phase, to the nearest sample. If it has less than half its strength, or no pulse started the line, the line is gray.
-- **Noise.** Each line's burst is judged alone. It withstands any noise of up to 15 levels either way. Evenly spread random noise can be larger. By calculation, at 30 levels a line with no burst flashes in color about once in 6 million, and at 39, once in 10,000, which is once in 40 frames of such lines. A line with a burst turns gray about a quarter as often.
+- **Noise.** Each line's burst is judged alone. It withstands any noise of up to 15 levels either way. Evenly spread random noise can be larger. By calculation, at 30 levels a line with no burst flashes in color about once in 6 million, and at 39, once in 10,000, which is once in 40 frames of such lines. A line with a burst turns gray about a quarter as often. That's for a line whose pulse stays in its place. A strongly colored border can go as low as 42 just before a pulse, so a little noise can start the pulse early, and move that row to the right by a pixel or two.
 - **Filters.** `u` and `v` are the signal times each wave, smoothed by a mean of 8 samples and then of 4. A comb takes the mean of those and the row above's, if both rows have a burst. `y` is the signal less that color's wave, softened by weights of 1, 2 and 1.
 - **Pixels.** Red, green and blue are twice `y + 1.25v`, `y - 0.5u - 0.75v` and `y + 2u`. It's all done in integers, and rounded once.
 
@@ -103,21 +123,24 @@ Sixty frames a second allows 16.7 ms for each. That has to hold natively and as 
 
 **In a browser or in node, build as Wasm.** JavaScript has no vector instructions, so it leaves little of a frame's time for your own work, and in the last two cases it may fall behind.
 
+With a border, `watch` takes the time of `encode` and `receive`, and the border adds about 0.02 ms natively and up to 0.05 ms as Wasm.
+
 `watch` takes less where there are flat areas, dithers or runs of one tile. bench/main.stet times each call more finely. bench/game.stet plays ten minutes of a game, with some noise and breaks in the signal, and reads every picture back. That takes 2.4 s and 1.6 MB, or 3.4 s with only AVX2.
 
 ## What's proved
-These hold for every frame, palette and signal, and whatever the set was shown before.
+These hold for every frame, palette, border and signal, and whatever the set was shown before.
 
-- **`watch` does exactly what `receive(frame.encode())` does.** It gives the same pixels and leaves the same set. That covers the strips that it copies, and its 16-bit sums. It rests on the tables' entries, each of which is checked when the package is built. A new set is in step, and `watch` keeps it so, whatever the palettes. While it is, a frame that was given no palette is on the table-driven path, where `watch` filters no samples.
+- **`watch` does exactly what `receive(frame.encode())` does.** It gives the same pixels and leaves the same set. That covers the strips that it copies, and its 16-bit sums. It rests on the tables' entries, each of which is checked when the package is built. A new set is in step, and `watch` keeps it so, whatever the palettes and the border. While it is, a frame that was given no palette and has no border is on the table-driven path, where `watch` filters no samples.
 - **`receive` follows "The signal and the set", above,** to the last byte of the picture, and its vector code gives what the plain filters do. The proof is against that section as it's written out in model.stet (pixels), timing.stet (the beam) and scanning.stet (the whole set).
 - **It makes no difference how a signal is cut into pieces.**
-- **A line with no color reference is gray,** through `receive` or `watch`, until the beam next draws that row. That's a line that no pulse started, or whose burst has less than half its strength along both the cosine and the sine, as any that spans under 32 levels does. On a set that's in step, it's each row without `has_burst`. Noise of up to 15 levels either way doesn't change which lines' bursts are strong enough, or their phase.
+- **A line with no color reference is gray,** through `receive` or `watch`, until the beam next draws that row. That's a line that no pulse started, or whose burst has less than half its strength along both the cosine and the sine, as any that spans under 32 levels does. On a set that's in step, it's each row without `has_burst`. Noise of up to 15 levels either way doesn't change which lines' bursts are strong enough, or their phase, so long as it doesn't move their pulses.
 - **With no pulses, the set keeps its own pace.** Once 932 samples have come with none below 40, and for as long as that lasts, each 276 lines of 916 samples finish one more picture, and the set isn't locked. Whatever the signal, a scan takes 872 to 916 samples, and a frame isn't cut short before the bottom of the picture.
 - **The set locks on again.** Given a console's frames one after another, by the 21st whole one it's locked, is back in step, and shows what a new set would. That's proved of a signal that's just as `encode` made it, and not of a noisy one.
 - **A new set isn't locked until it has had a long pulse,** wherever it joins the signal.
-- **Nothing that you draw looks like a pulse.** `encode` lays out each line as described above, and its vector code gives what the plain version does. No sample is below 40 outside its line's own pulse.
-- **A flat area keeps its palette color, and dithering melts,** on a set that's in step. A pixel is shown in its palette's `color_of` if its row has a burst, and its index goes on for three pixels to each side. Under a comb, the row above has to send that color there too. Under a notch, two indexes that take turns along a row are shown as one color, apart from three pixels at each end.
+- **Nothing that you draw looks like a pulse.** `encode` lays out each line as described above, border and all, and its vector code gives what the plain version does. No sample is below 40 outside its line's own pulse.
+- **A flat area keeps its palette color, and dithering melts,** on a set that's in step. A pixel is shown in its palette's `color_of` if its row has a burst, and its index goes on for three pixels to each side. Past the end of a row, the border's index counts, so that holds right up to the side of the picture. Under a comb, the row above has to send that color there too. Under a notch, two indexes that take turns along a row are shown as one color, apart from three pixels at each end.
 - **Fine stripes turn into false colors,** on a set that's in step. Under a notch, two grays that are sent at different levels, and take turns along a row with a burst, aren't shown as gray, apart from three pixels at each end.
+- **A border changes no more than the six pixels at each side,** on a set that's in step. `new`, `from_indexes` and `from_rgba` make a frame with no border, and `set_palette`, `set_rows_palette` and `alternate_wave` keep the one that it has.
 - **Your colors are sent by the formula above.** `color_of` is within 2 steps of the color that you gave in each of red, green and blue, and a gray stays gray. `from_colors` refuses exactly the wrong counts. `set` and `copy_entry` change just their entry, and a copy equals its original.
 - **A palette goes to just the rows that you name,** and leaves pixels, bursts and flips alone. `set_rows_palette` refuses exactly the ranges that have an end outside the frame, and then changes nothing.
 - **`from_rgba` gives each pixel its own color's index,** in a palette of the distinct colors in the order that they first appear. It refuses exactly the wrong sizes and the art with over 256 colors.
@@ -133,5 +156,6 @@ The coordinates that you give `pixel` and `palette_of`, the arguments of `color_
 - The built-in palette's colors, and the levels that carry them. The proofs take that palette as it is.
 - That the three files of the model say what this page does. A second plain model, which shares no code with the package, is compared with `receive` on a sample of each row's pixels, for clean, noisy and spliced signals and for static.
 - Which color stripes or a dither turn into, and what a comb or an alternating wave makes of stripes and checkerboards.
-- That noise which stays clear of the threshold doesn't move the beam or stop it from locking on, and that it catches the next pulse after up to ten missing ones.
-- Sixty frames a second. test/pace.sh fails if a native or Wasm build takes over 16.7 ms on any row of the table above. It also checks that all four builds draw the same pictures of that noise. The gate doesn't check JavaScript's times. bench/js-pace.sh, which is run by hand, checks all but the last two rows.
+- That noise which stays clear of the threshold doesn't move the beam or stop it from locking on, and that it catches the next pulse after up to ten missing ones. With a border, locking on is tested through noise of 15 levels.
+- That the border shows when the picture leans.
+- Sixty frames a second. test/pace.sh fails if a native or Wasm build takes over 16.7 ms on any row of the table above, or with a border, even in a new palette for every row. It also checks that all four builds draw the same pictures of that noise. The gate doesn't check JavaScript's times. bench/js-pace.sh, which is run by hand, checks all but the last two rows.
