@@ -85,7 +85,7 @@ For a demo, run `stet build demo/main.stet -o tmp/demo && tmp/demo tmp/pictures`
 | `set.receive(samples)` | Filters any signal sample by sample, in pieces of any size. |
 | `set.watch(frame)` | Does exactly what `receive(frame.encode())` does, from precomputed tables. A set that's out of step filters the samples until it has locked on again, and so does any set for a frame that was given a palette or has a border. |
 | `set.picture` | The screen: 640 x 240 pixels, as `rgba` bytes or by `pixel(x, y)`. Show each row twice. |
-| `set.is_locked()`, `set.frames_scanned` | Whether the set is following the pulses, and how many pictures it has finished. Being locked doesn't say where the picture is. After a jump in the signal, the picture can still be out of place until that frame ends. |
+| `set.is_locked()`, `set.frames_scanned` | Whether the set is following the pulses, and how many pictures it has finished. Being locked doesn't say where the picture is. After a jump in the signal, the picture can still be out of place until that frame ends, or the next one if four or five lines were lost. |
 
 The color wave is exactly two pixels long, so patterns of single pixels come out like this:
 
@@ -106,7 +106,7 @@ Your own color R, G, B is sent as `y = (12R + 20G + 5B) / 74`, `u = (B - 2y) / 4
 - **Lines.** A pulse is a fall to 16 samples that are all below 40. A line ends at the first pulse that's 872 to 916 samples from its start, or else after 916.
 - **Frames.** A frame ends at a long pulse once 259 lines have been scanned, or else after 276. A long pulse is one that's still low at samples 160..176.
 - **Color.** The burst sets the line's phase, to the nearest sample. If it has less than half its strength, or no pulse started the line, the line is gray.
-- **Noise.** Each line's burst is judged alone. It withstands any noise of up to 15 levels either way. Evenly spread random noise can be larger. By calculation, at 30 levels a line with no burst flashes in color about once in 6 million, and at 39, once in 10,000, which is once in 40 frames of such lines. A line with a burst turns gray about a quarter as often. That's for a line whose pulse stays in its place. A strongly colored border can go as low as 42 just before a pulse, so a little noise can start the pulse early, and move that row to the right by a pixel or two.
+- **Noise.** Each line's burst is judged alone. It withstands any noise of up to 15 levels either way. Evenly spread random noise can be larger. By calculation, at 30 levels a line with no burst flashes in color about once in 6 million, and at 39, once in 10,000, which is once in 40 frames of such lines. A line with a burst turns gray about a quarter as often. That's for a line whose pulse stays in its place. A red border is as low as 52 just before a pulse, so noise of 13 levels can start the pulse early. That moves the row to the right by a pixel, and brings some of the border's wave into the burst's place.
 - **Filters.** `u` and `v` are the signal times each wave, smoothed by a mean of 8 samples and then of 4. A comb takes the mean of those and the row above's, if both rows have a burst. `y` is the signal less that color's wave, softened by weights of 1, 2 and 1.
 - **Pixels.** Red, green and blue are twice `y + 1.25v`, `y - 0.5u - 0.75v` and `y + 2u`. It's all done in integers, and rounded once.
 
@@ -130,21 +130,34 @@ With a border, `watch` takes the time of `encode` and `receive`, and the border 
 ## What's proved
 These hold for every frame, palette, border and signal, and whatever the set was shown before.
 
-- **`watch` does exactly what `receive(frame.encode())` does.** It gives the same pixels and leaves the same set. That covers the strips that it copies, and its 16-bit sums. It rests on the tables' entries, each of which is checked when the package is built. A new set is in step, and `watch` keeps it so, whatever the palettes and the border. While it is, a frame that was given no palette and has no border is on the table-driven path, where `watch` filters no samples.
-- **`receive` follows "The signal and the set", above,** to the last byte of the picture, and its vector code gives what the plain filters do. The proof is against that section as it's written out in model.stet (pixels), timing.stet (the beam) and scanning.stet (the whole set).
+- **`watch` does exactly what `receive(frame.encode())` does.** It gives the same pixels and leaves the same set. That rests on the tables' entries, each of which is checked when the package is built.
+- **`receive` follows "The signal and the set", above,** to the last byte of the picture. The proof is against that section as it's written out in model.stet (pixels), timing.stet (the beam) and scanning.stet (the whole set). The odds under "Noise" are only calculated.
 - **It makes no difference how a signal is cut into pieces.**
-- **A line with no color reference is gray,** through `receive` or `watch`, until the beam next draws that row. That's a line that no pulse started, or whose burst has less than half its strength along both the cosine and the sine, as any that spans under 32 levels does. On a set that's in step, it's each row without `has_burst`. Noise of up to 15 levels either way doesn't change which lines' bursts are strong enough, or their phase, so long as it doesn't move their pulses.
+- **A line with no color reference is gray,** until the beam next draws that row. That's a line that no pulse started, or that has less than half of a burst in the burst's place.
 - **With no pulses, the set keeps its own pace.** Once 932 samples have come with none below 40, and for as long as that lasts, each 276 lines of 916 samples finish one more picture, and the set isn't locked. Whatever the signal, a scan takes 872 to 916 samples, and a frame isn't cut short before the bottom of the picture.
-- **The set locks on again.** Given a console's frames one after another, by the 21st whole one it's locked, is back in step, and shows what a new set would. That's proved of a signal that's just as `encode` made it, and not of a noisy one.
 - **A new set isn't locked until it has had a long pulse,** wherever it joins the signal.
-- **Nothing that you draw looks like a pulse.** `encode` lays out each line as described above, border and all, and its vector code gives what the plain version does. No sample is below 40 outside its line's own pulse.
-- **A flat area keeps its palette color, and dithering melts,** on a set that's in step. A pixel is shown in its palette's `color_of` if its row has a burst, and its index goes on for three pixels to each side. Past the end of a row, the border's index counts, so that holds right up to the side of the picture. Under a comb, the row above has to send that color there too. Under a notch, two indexes that take turns along a row are shown as one color, apart from three pixels at each end.
-- **Fine stripes turn into false colors,** on a set that's in step. Under a notch, two grays that are sent at different levels, and take turns along a row with a burst, aren't shown as gray, apart from three pixels at each end.
-- **A border changes no more than the six pixels at each side,** on a set that's in step. `new`, `from_indexes` and `from_rgba` make a frame with no border, and `set_palette`, `set_rows_palette` and `alternate_wave` keep the one that it has.
-- **Your colors are sent by the formula above.** `color_of` is within 2 steps of the color that you gave in each of red, green and blue, and a gray stays gray. `from_colors` refuses exactly the wrong counts. `set` and `copy_entry` change just their entry, and a copy equals its original.
+- **Nothing can crash the set or hang it.** `watch` and `receive` always return, short of running out of memory, and no index, shift or sum in the package can go wrong.
+
+The next rules are about a clean signal, which is one that you `watch`, or `receive` just as `encode` made it. They don't cover one that you've spoiled. There, noise or lost samples can move a row, or show one that has no burst in color, and a colored border makes both easier. What's proved of noise is that up to 15 levels either way can't give a line a burst, take it away or turn it, so long as the line's pulse doesn't move.
+
+- **Nothing that you draw looks like a pulse.** `encode` lays out each line as described above, border and all. No sample is below 40 outside its line's own pulse.
+- **The set locks on again,** whatever it was shown before. By the 21st whole frame in a row, it's locked, is in step, and shows what a new set would.
+
+A set is *in step* when it's new, or has just scanned a whole clean frame from its first line. Being locked isn't enough. These hold for a clean signal, on a set that's in step. A *frame pixel* is one that you draw, and is two of the picture's pixels wide.
+
+- **The set stays in step,** whatever the palettes and the border. If a frame was given no palette and has no border, `watch` draws it from the tables.
+- **A row without `has_burst` is gray.**
+- **A flat area keeps its palette color.** A frame pixel is shown in its palette's `color_of` if its row has a burst, and its index goes on for three more to each side. Past the end of a row, the border's index counts, so that holds right up to the side of the picture. Under a comb, the row above has to send that color there too.
+- **Dithering melts.** Under a notch, two indexes that take turns along a row are shown as one color, apart from three frame pixels at each end of the run.
+- **Fine stripes turn into false colors.** Under a notch, two grays that are sent at different levels, and take turns along a row with a burst, aren't shown as gray, apart from three frame pixels at each end of the run.
+- **A border changes no more than six of the picture's pixels at each side.**
+
+The rest are about making frames and palettes.
+
+- **A frame has no border until you set one,** whether `new`, `from_indexes` or `from_rgba` made it. `set_palette`, `set_rows_palette` and `alternate_wave` keep the one that it has.
+- **Your colors are sent by the formula above.** `palette.color_of` is within 2 steps of the color that you gave in each of red, green and blue, and a gray stays gray. `from_colors` refuses exactly the wrong counts. `set` and `copy_entry` change just their entry, and a copy equals its original.
 - **A palette goes to just the rows that you name,** and leaves pixels, bursts and flips alone. `set_rows_palette` refuses exactly the ranges that have an end outside the frame, and then changes nothing.
 - **`from_rgba` gives each pixel its own color's index,** in a palette of the distinct colors in the order that they first appear. It refuses exactly the wrong sizes and the art with over 256 colors.
-- **Nothing can crash the set or hang it.** `watch` and `receive` always return, short of running out of memory, and no index, shift or sum in the package can go wrong.
 - **`from_indexes` fills a frame row by row,** and refuses exactly the wrong sizes. `alternate_wave` flips the odd rows of an even frame and the even rows of an odd one, and changes nothing else.
 
 proved.stet has the rules that take several calls to state, and proofs/ has the lemmas.
