@@ -174,19 +174,42 @@ test "a border changes only six pixels at each side, and leaves gray rows gray" 
   }
 }
 
-// Red's last sample before the pulse is 52, where black's is 80.
-test "noise that takes a border under the threshold moves that row by a pixel" {
+test "a row's line is black for its last four samples, whatever the row is like" {
+  var frame = sky(1)
+  frame.rows[5].is_flipped = true
+  frame.rows[6].has_burst = false
+  samples = frame.encode()
+  for y in 0..240 {
+    line = line_of(samples, 19 + y)
+    expect line[904..908] == if y == 5 { [141, 52, 101, 190] } else { [101, 190, 141, 52] }
+    expect line[908..] == [80, 80, 80, 80]
+  }
+
+  expect shown(samples).pixel(639, 120) == rgb(139, 150, 147)
+}
+
+// Red's wave falls to 52, which is only 12 levels above the threshold.
+test "a dip just before a pulse doesn't move the row" {
+  (depth, size) = each<(u8, Int)>((12, 1), (13, 1), (39, 40))
   var frame = sky(1)
   frame.rows[100].pixels[160] = 1
   var samples = frame.encode()
-  clean = shown(samples)
-  noise = each<u8>(12, 13)
-  samples[(19 + 100) * 912 - 1] -= noise
+  for at in 119 * 912 - size..119 * 912 { samples[at] -= depth }
+  expect shown(samples) == shown(frame.encode())
+}
 
-  picture = shown(samples)
-  shift = if noise == 13 { 1 } else { 0 }
-  for x in 0..639 { expect picture.pixel(x + shift, 100) == clean.pixel(x, 100) }
-  expect picture.rgba[101 * 2560..] == clean.rgba[101 * 2560..]
+// If the line started a sample early, one of the border's samples would be in the burst's place.
+test "noise of 14 levels doesn't color a row with no burst beside a red border" {
+  var frame = sky(1)
+  frame.rows[100].has_burst = false
+  var samples = frame.encode()
+  samples[119 * 912 - 1] -= 14
+  for at in 119 * 912 + 75..119 * 912 + 139 by 4 {
+    samples[at] -= 14
+    samples[at + 2] += 14
+  }
+
+  expect shown(samples).pixel(320, 100) == rgb(142, 142, 142)
 }
 
 test "the set locks on through noise with any border, wherever it joins" (seed: u64, border: u8) {
