@@ -8,6 +8,7 @@ import ./oldtv
 import ./palette { Palette }
 import ./picture { Rgb }
 import ./scanning
+import ./signal
 import ./television { Television }
 import ./timing
 
@@ -76,6 +77,31 @@ pub fn locks_on_again(take set: Television, frames: [Frame], last: Frame) -> Boo
   fresh.receive(last.encode())
   proof model.has_one_picture(set.picture.rgba, fresh.picture.rgba, last, set.filter)
   set.is_locked() and set.is_in_step() and set.picture == fresh.picture
+}
+
+// Whatever the palettes and the border, noise of up to 39 levels either way moves no row, and up to
+// 15 colors none that has no burst. The set is left steady, so that goes on for frame after frame.
+pub fn noise_moves_no_row(
+  take set: Television,
+  frame: Frame,
+  noisy: [u8],
+  y: Int,
+) -> ProofOnly<Bool> {
+  proved require set.is_in_step() or set.state().is_steady(set.held())
+  proved require signal.is_near(noisy, frame.signal(), 39), 0 <= y < 240
+  claim result
+
+  proof scanning.follows_through_noise(set.state(), set.held(), frame, noisy, y)
+  set.receive(noisy)
+  proof scanning.stays_gray_in_noise(set.state(), frame, noisy, y)
+  proof_only(
+    set.is_locked()
+      and set.state().is_steady(set.held())
+      and set.state().has_row_in_place(noisy, y)
+      and if signal.is_near(noisy, frame.signal(), 15) and not frame.rows[y].has_burst {
+        scanning.is_gray_row(set.picture.rgba, y)
+      }
+  )
 }
 
 // The index of a console pixel, or past either end of its row, the border's.

@@ -1,6 +1,6 @@
 // What a whole signal does to a set, a line at a time. Only claims use this.
 
-part proofs/gray, proofs/in_step, proofs/locking, proofs/pace
+part proofs/gray, proofs/in_step, proofs/locking, proofs/noise, proofs/pace
 
 import ./console { Frame, Row }
 import ./filters { ColorLine, Filter, Window }
@@ -122,6 +122,44 @@ pub spec fn State.is_ready(self, held: [u8]) -> Bool {
   @beam.is_at_pulse
     and 259 <= @beam.lines < 276
     and (held.size == 0 or held == console.blank_line[..])
+}
+
+// The set is in step with a console, though there may have been noise on the line that it holds.
+pub spec fn State.is_steady(self, held: [u8]) -> Bool {
+  @beam.is_at_pulse
+    and 261 <= @beam.lines <= 262
+    and (held.size == 0 or signal.is_near(held, console.blank_line, 39))
+}
+
+// The samples from where the console starts one of a frame's lines.
+spec fn sent_line(samples: [u8], k: Int) -> [u8] {
+  require samples.size == 262 * 912, 0 <= k < 261
+
+  samples[k * 912..][..lookahead]
+}
+
+spec fn sent_color(samples: [u8], y: Int) -> ColorLine? {
+  require samples.size == 262 * 912, 0 <= y < 240
+
+  line = sent_line(samples, 19 + y)
+  phase = timing.burst_phase(line) else return none
+  ColorLine { window: window_of(line), phase }
+}
+
+// Row y is drawn from just the samples where the console put it, whatever they now hold.
+pub spec fn State.has_row_in_place(self, samples: [u8], y: Int) -> Bool {
+  opaque
+
+  require samples.size == 262 * 912, 0 <= y < 240
+
+  drawing = if sent_color(samples, y) is some(line) {
+    partner = if @filter is :comb and y > 0 { sent_color(samples, y - 1) else line } else { line }
+    Drawing { line, partner, has_color: true }
+  } else {
+    model.gray(window_of(sent_line(samples, 19 + y)))
+  }
+
+  @rgba.size == picture.height * picture.row_size and drawing.is_in(model.row_of(@rgba, y))
 }
 
 // At most how many of a console's frames it takes until the set is ready for the next.

@@ -47,6 +47,12 @@ pub spec fn has_clean_pulses(samples: [u8]) -> Bool {
   }
 }
 
+// The samples are the clean ones, with noise of up to this many levels either way.
+pub spec fn is_near(samples: [u8], clean: [u8], levels: Int) -> Bool {
+  samples.size == clean.size
+    and every at in 0..samples.size { -levels <= samples[at] - clean[at] <= levels }
+}
+
 // How many quarters of a cycle the color wave has turned at the start of a line.
 pub type Phase = Int where 0 <= it < 4
 

@@ -212,6 +212,29 @@ test "noise of 14 levels doesn't color a row with no burst beside a red border" 
   expect shown(samples).pixel(320, 100) == rgb(142, 142, 142)
 }
 
+// The burst and the samples that the filters see are left clean, so only a move could show.
+test "noise of 39 levels moves no row, whatever the palettes and the border" (
+  seed: u64,
+  border: u8,
+) {
+  var rng = random.new(seed), set = Television.new()
+  clean = Frame { ..random_frame_with_palettes(seed), border }.encode()
+  var noisy = copy clean
+  for start in 0..clean.size by 912 {
+    for (from, to) in [(0, 76), (140, 194), (846, 912)] {
+      for edit level in noisy[start + from..start + to] {
+        level = u8((level + 39 * (rng.below(3) - 1)).clamp(0, 255))
+      }
+    }
+  }
+
+  expected = shown(clean)
+  for _ in 0..2 {
+    set.receive(noisy)
+    expect set.is_locked() and set.picture == expected
+  }
+}
+
 test "the set locks on through noise with any border, wherever it joins" (seed: u64, border: u8) {
   set_time_limit(120s)
   var rng = random.new(seed), set = Television.new()
