@@ -99,14 +99,14 @@ The color wave is exactly two pixels long, so patterns of single pixels come out
 ## The signal and the set
 A frame has 262 lines of 912 samples. Pulses are at level 0, black at 80 and white at 208. A line has its pulse at samples 0..64, its burst at 76..140 and its picture at 200..840. Lines 0..3 have a long pulse that starts the frame, and lines 19..259 carry the picture. A color rides on its brightness `y` as `u * cosine + v * sine`, on a wave of four samples. The burst is the cosine, 32 high.
 
-The rest of a line is black, unless it carries a row and the frame has a border. Then each of those samples is what a pixel of the border's index would send there, in the row's palette and with its flip. There's one exception. A row with no burst sends only the border's `y` at 76..140, since the set would take a wave there for a burst.
+The rest of a line is black, unless it carries a row and the frame has a border. Then each of those samples is what a pixel of the border's index would send there, in the row's palette and with its flip. There are two exceptions. A row with no burst sends only the border's `y` at 76..140, since the set would take a wave there for a burst. And the last four samples, 908..912, are always black, so that noise can't start the next pulse early.
 
 Your own color R, G, B is sent as `y = (12R + 20G + 5B) / 74`, `u = (B - 2y) / 4` and `v = (R - 2y) * 2 / 5`. Each is rounded to the nearest whole number, halves upward, and `u` and `v` use the rounded `y`.
 
 - **Lines.** A pulse is a fall to 16 samples that are all below 40. A line ends at the first pulse that's 872 to 916 samples from its start, or else after 916.
 - **Frames.** A frame ends at a long pulse once 259 lines have been scanned, or else after 276. A long pulse is one that's still low at samples 160..176.
 - **Color.** The burst sets the line's phase, to the nearest sample. If it has less than half its strength, or no pulse started the line, the line is gray.
-- **Noise.** Each line's burst is judged alone. It withstands any noise of up to 15 levels either way. Evenly spread random noise can be larger. By calculation, at 30 levels a line with no burst flashes in color about once in 6 million, and at 39, once in 10,000, which is once in 40 frames of such lines. A line with a burst turns gray about a quarter as often. That's for a line whose pulse stays in its place. A red border is as low as 52 just before a pulse, so noise of 13 levels can start the pulse early. That moves the row to the right by a pixel, and brings some of the border's wave into the burst's place.
+- **Noise.** Up to 39 levels either way never moves a row of a steady picture. Each line's burst is judged alone. It withstands any noise of up to 15 levels either way. Evenly spread random noise can be larger. By calculation, at 30 levels a line with no burst flashes in color about once in 6 million, and at 39, once in 10,000, which is once in 40 frames of such lines. A line with a burst turns gray about a quarter as often.
 - **Filters.** `u` and `v` are the signal times each wave, smoothed by a mean of 8 samples and then of 4. A comb takes the mean of those and the row above's, if both rows have a burst. `y` is the signal less that color's wave, softened by weights of 1, 2 and 1.
 - **Pixels.** Red, green and blue are twice `y + 1.25v`, `y - 0.5u - 0.75v` and `y + 2u`. It's all done in integers, and rounded once.
 
@@ -138,7 +138,7 @@ These hold for every frame, palette, border and signal, and whatever the set was
 - **A new set isn't locked until it has had a long pulse,** wherever it joins the signal.
 - **Nothing can crash the set or hang it.** `watch` and `receive` always return, short of running out of memory, and no index, shift or sum in the package can go wrong.
 
-The next rules are about a clean signal, which is one that you `watch`, or `receive` just as `encode` made it. They don't cover one that you've spoiled. There, noise or lost samples can move a row, or show one that has no burst in color, and a colored border makes both easier. What's proved of noise is that up to 15 levels either way can't give a line a burst, take it away or turn it, so long as the line's pulse doesn't move.
+The next rules are about a clean signal, which is one that you `watch`, or `receive` just as `encode` made it. They don't cover one that you've spoiled.
 
 - **Nothing that you draw looks like a pulse.** `encode` lays out each line as described above, border and all. No sample is below 40 outside its line's own pulse.
 - **The set locks on again,** whatever it was shown before. By the 21st whole frame in a row, it's locked, is in step, and shows what a new set would.
@@ -151,6 +151,11 @@ A set is *in step* when it's new, or has just scanned a whole clean frame from i
 - **Dithering melts.** Under a notch, two indexes that take turns along a row are shown as one color, apart from three frame pixels at each end of the run.
 - **Fine stripes turn into false colors.** Under a notch, two grays that are sent at different levels, and take turns along a row with a burst, aren't shown as gray, apart from three frame pixels at each end of the run.
 - **A border changes no more than six of the picture's pixels at each side.**
+
+These hold for a clean signal with noise added, whatever the palettes and the border. The set has to be in step before the first such frame, and any number of them may follow.
+
+- **Noise of up to 39 levels either way never moves a row.** Each row is drawn from just the samples where the console put it, and the set is locked after each frame.
+- **Noise of up to 15 never colors a row that has no burst.** Nor can it take a burst away or turn it.
 
 The rest are about making frames and palettes.
 
@@ -169,6 +174,6 @@ The coordinates that you give `pixel` and `palette_of`, the arguments of `color_
 - The built-in palette's colors, and the levels that carry them. The proofs take that palette as it is.
 - That the three files of the model say what this page does. A second plain model, which shares no code with the package, is compared with `receive` on a sample of each row's pixels, for clean, noisy and spliced signals and for static.
 - Which color stripes or a dither turn into, and what a comb or an alternating wave makes of stripes and checkerboards.
-- That noise which stays clear of the threshold doesn't move the beam or stop it from locking on, and that it catches the next pulse after up to ten missing ones. With a border, locking on is tested through noise of 15 levels.
+- That noise which stays clear of the threshold doesn't stop a set that's out of step from locking on, and that it catches the next pulse after up to ten missing ones. With a border, locking on is tested through noise of 15 levels.
 - That the border shows when the picture leans.
 - Sixty frames a second. test/pace.sh fails if a native or Wasm build takes over 16.7 ms on any row of the table above, or with a border, even in a new palette for every row. It also checks that all four builds draw the same pictures of that noise. The gate doesn't check JavaScript's times. bench/js-pace.sh, which is run by hand, checks all but the last two rows.

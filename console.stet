@@ -254,7 +254,7 @@ internal spec fn Row.level_at(self, colors: Palette, border: u8?, at: Int) -> u8
     u8(80 + 32 * signal.cosine[quarter])
   } else if 200 <= at < 840 {
     colors.entries[@pixels[(at - 200) / 2]].level(quarter)
-  } else if border is some(index) {
+  } else if at < 908 and border is some(index) {
     // Where a burst is missing, the border has no wave.
     if 76 <= at < 140 { 80 + colors.entries[index].y } else { colors.entries[index].level(quarter) }
   } else {
@@ -322,7 +322,7 @@ fn line_in_palette(row: Row, colors: Palette) -> Line {
   line
 }
 
-// Fills the parts of a row's line that have no pulse, burst or picture.
+// Fills the parts of a row's line that have no pulse, burst or picture, up to the border's end.
 fn fill_blanks(edit line: [u8], row: Row, color: palette.Color) {
   require line.size == samples_per_line
 
@@ -330,7 +330,7 @@ fn fill_blanks(edit line: [u8], row: Row, color: palette.Color) {
   picture_end = signal.picture_start + signal.picture_size
   fill_with_color(edit line[signal.pulse_size..signal.burst_start], color, row.phase())
   fill_with_color(edit line[burst_end..signal.picture_start], color, row.phase())
-  fill_with_color(edit line[picture_end..], color, row.phase())
+  fill_with_color(edit line[picture_end..signal.border_end], color, row.phase())
 
   // A set would take a wave here for a burst, so a row that has none gets only the brightness.
   if not row.has_burst {

@@ -8,7 +8,7 @@
 //
 // The first three lines have a long pulse instead, which marks the start of a frame, and lines
 // 19..259 carry the picture's rows. The rest of a line is black, or on a row's line, the frame's
-// border if it has one.
+// border if it has one. The last four samples are always black.
 //
 // The color wave takes four samples, which is exactly two pixels. So stripes that are one pixel
 // wide look just like it, and a television can't tell them from a color.
@@ -27,6 +27,9 @@ pub const burst_start = 76
 pub const burst_size = 64
 pub const picture_start = 200
 pub const picture_size = 640
+
+// A wave that ran up to the next pulse would let slight noise start that pulse early.
+pub const border_end = 908
 
 pub const lines_per_frame = 262
 pub const long_pulse_lines = 3

@@ -36,7 +36,7 @@ test "a red border's samples, worked by hand" {
   line = line_of(samples, 19)
   expect line[60..64] == [0, 0, 0, 0] and line[76..80] == [112, 80, 48, 80]
   expect line[200..204] == [179, 111, 123, 191]
-  for at in [64, 140, 840, 908] {
+  for at in [64, 140, 840, 904] {
     expect line[at..at + 4] == [101, 190, 141, 52]
     expect line_of(samples, 20)[at..at + 4] == [141, 52, 101, 190]
   }
@@ -118,7 +118,7 @@ test "the border is sent as a pixel of its index is, and the rest as it was" (
   flat_samples = flat.encode()
   for y, row in plain.rows {
     start = (19 + y) * 912
-    for (from, to) in [(64, 76), (140, 200), (840, 912)] {
+    for (from, to) in [(64, 76), (140, 200), (840, 908)] {
       for at in from..to { expected[start + at] = flat_samples[start + 200 + at % 4] }
     }
 
