@@ -1,0 +1,80 @@
+// When the set says that it's locked.
+
+import oldtv { Frame, Television }
+import ./helpers { black, frame_of, rgb, white }
+
+fn bar() -> Frame {
+  frame_of((_, y) => if y == 120 { white } else { black })
+}
+
+// Returns where the bar's white row is shown.
+fn bar_row(set: Television) -> Int? {
+  for y in 0..240 {
+    if set.picture.pixel(320, y) == rgb(255, 255, 255) { return y }
+  }
+
+  none
+}
+
+fn watching_the_bar() -> Television {
+  var set = Television.new()
+  set.watch(bar())
+  expect set.is_locked() and bar_row(set) == 120
+  set
+}
+
+fn without_lines(first: Int, count: Int) -> List<u8> {
+  var samples = bar().encode()
+  samples.remove_range(first * 912, (first + count) * 912)
+  samples
+}
+
+test "silence at level 0 and then the middle of a frame doesn't lock a new set" {
+  var set = Television.new()
+  set.receive(List.filled(9120, u8(0)))
+  set.receive(bar().encode()[100 * 912..250 * 912])
+  expect bar_row(set) == 30 and not set.is_locked()
+}
+
+test "after four or five lost lines, the next frame is too high, and the set isn't locked" {
+  (lost, row) = each((4, 119), (5, 118))
+  var set = watching_the_bar()
+  set.receive(without_lines(200, lost))
+  set.watch(bar())
+  expect bar_row(set) == row and not set.is_locked()
+  set.watch(bar())
+  expect bar_row(set) == 120 and set.is_locked()
+}
+
+test "three lost lines don't disturb the lock" {
+  var set = watching_the_bar()
+  set.receive(without_lines(200, 3))
+  expect bar_row(set) == 120 and set.is_locked()
+  for _ in 0..2 {
+    set.watch(bar())
+    expect bar_row(set) == 120 and set.is_locked()
+  }
+}
+
+test "on a clean signal, the set is locked after every line" {
+  var set = watching_the_bar()
+  for line in bar().encode().chunks(912) {
+    set.receive(line)
+    expect set.is_locked()
+  }
+}
+
+test "a short second or third pulse loses the lock for that frame, though the picture is in place" {
+  var set = watching_the_bar(), samples = bar().encode()
+  line = each(2, 1)
+  samples[line * 912 + 64..line * 912 + 848].fill(80)
+  for number, part in samples.chunks(912).list() {
+    // A line is scanned when the next one arrives.
+    set.receive(part)
+    expect set.is_locked() == (number <= line)
+  }
+
+  expect bar_row(set) == 120 and set.frames_scanned == 2
+  set.watch(bar())
+  expect bar_row(set) == 120 and set.is_locked()
+}
