@@ -57,6 +57,37 @@ pub fn needs_a_long_pulse_to_lock(filter: Filter, samples: [u8]) -> Bool {
   not set.is_locked()
 }
 
+// A set is locked just when a pulse starts its next line, and long pulses started the first three
+// lines of its frame, or as many of them as it has scanned. The samples are all that it was shown.
+pub fn locks_on_three_long_pulses(filter: Filter, samples: [u8]) -> ProofOnly<Bool> {
+  claim result
+
+  var set = Television.new(filter)
+  prove set.held() + samples == samples
+  proof scanning.checks_long_pulses(set.state(), samples)
+  set.receive(samples)
+  spec (beam, starts) = (set.state().beam, timing.long_starts(samples, true))
+  spec first = starts.size - beam.lines
+  proof_only(
+    set.is_locked()
+      == (beam.is_at_pulse
+        and first >= 0
+        and every line in first..min(first + 3, starts.size) { starts[line] })
+  )
+}
+
+// On a clean signal, a set that's in step keeps its lock after every sample. If it had none, it has
+// one from the first line that it scans.
+pub fn stays_locked_throughout(take set: Television, frame: Frame, size: Size) -> Bool {
+  require set.is_in_step(), size <= 262 * 912
+  claim result
+
+  was_locked = set.is_locked()
+  proof scanning.locks_on_the_first_line(set.state(), set.held(), frame, size)
+  set.receive(frame.encode()[..size])
+  set.is_locked() == (was_locked or size >= 932)
+}
+
 // Whatever a set was showing, it follows a console's 21st frame and all that come after it. It's
 // then locked, is back on the table-driven path, and has the picture that a new set would.
 pub fn locks_on_again(take set: Television, frames: [Frame], last: Frame) -> Bool {

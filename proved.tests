@@ -17,6 +17,16 @@ test "a set that's cut off in the middle of a frame keeps scanning, and then loc
   expect locks_on_again(set, List.filled(20, frame), random_frame(2))
 }
 
+test "a set that's new, or has watched a frame, is locked all through the next" {
+  var set = Television.new()
+  if each(true, false) { set.watch(random_frame(1)) }
+  expect stays_locked_throughout(
+    set,
+    random_frame(2),
+    each(0, 20, 931, 932, 3 * 912 + 20, 262 * 912),
+  )
+}
+
 test "the ordinary lines of a frame have no long pulse" {
   expect needs_a_long_pulse_to_lock(:notch, random_frame(1).encode()[3 * 912 + 780..60 * 912])
 }

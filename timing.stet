@@ -58,6 +58,18 @@ pub spec fn burst_phase(line: [u8]) -> Phase? {
   }
 }
 
+// Whether a long pulse started each of the signal's lines that can be scanned.
+pub spec fn long_starts(samples: [u8], is_at_pulse: Bool) -> [Bool] {
+  opaque
+
+  decreases samples.size
+
+  if samples.size < 932 { return [] }
+  line = samples[..932]
+  [is_at_pulse and is_long_pulse(line, 0)]
+    + long_starts(samples[line_size(line)..], next_pulse(line) is not none)
+}
+
 // `lines` is how many of its frame's lines the beam has scanned.
 pub spec data Beam { lines: Int, is_at_pulse: Bool, has_frame_lock: Bool }
 

@@ -120,3 +120,82 @@ pub proof fn stays_unlocked(state: State, samples: [u8]) {
     stays_unlocked(state.after_line(line), samples[size..])
   }
 }
+
+// The beam has a frame's lock just if none of that frame's first three lines lacked a long pulse.
+// `first` is where the frame began among the signal's lines, which may be before them all.
+pub proof fn checks_long_pulses(state: State, samples: [u8]) {
+  spec end = state.after(samples).beam
+  spec starts = timing.long_starts(samples, state.beam.is_at_pulse)
+  spec first = starts.size - end.lines
+
+  require 1 <= state.beam.lines <= 276
+
+  claim end.lines >= 1 and (first >= 0 or first == -state.beam.lines)
+  claim end.has_frame_lock
+    == ((first >= 0 or state.beam.has_frame_lock)
+      and every line in max(first, 0)..min(first + 3, starts.size) { starts[line] })
+
+  decreases samples.size
+
+  if samples.size >= lookahead {
+    spec line = samples[..lookahead]
+    spec (next, rest) = (state.after_line(line), samples[timing.line_size(line)..])
+    spec later = timing.long_starts(rest, next.beam.is_at_pulse)
+    checks_long_pulses(next, rest)
+    prove starts.size == later.size + 1
+      and every at in 0..later.size { starts[at + 1] == later[at] }
+    prove every at in 1..starts.size { starts[at] == later[at - 1] }
+  }
+}
+
+// A set that's ready for a frame is locked once it has scanned its first line, and as it was
+// before.
+pub proof fn locks_on_the_first_line(state: State, held: [u8], frame: Frame, size: Int) {
+  spec samples = frame.signal()[..size]
+  spec end = state.after(held + samples).beam
+
+  require state.is_ready(held), 0 <= size <= signal.samples_per_frame
+
+  claim end.is_at_pulse and end.has_frame_lock == (state.beam.has_frame_lock or size >= lookahead)
+
+  if held.size + size >= lookahead {
+    spec start = if held.size == 0 {
+      state
+    } else {
+      state.after_line((held + samples)[..lookahead])
+    }
+
+    if held.size > 0 {
+      passes_the_held_line(state, frame)
+      prove (held + samples)[..lookahead] == (console.blank_line[..] + frame.signal())[..lookahead]
+      prove (held + samples)[912..] == samples
+    } else {
+      prove held + samples == samples
+    }
+
+    prove state.after(held + samples) == start.after(samples)
+    if size >= lookahead {
+      console_line(frame, 0)
+      prove samples[..lookahead] == from_line(frame, 0)[..lookahead]
+      keeps_the_lock(start.after_line(samples[..lookahead]), frame, 1, size)
+    }
+  }
+}
+
+proof fn keeps_the_lock(state: State, frame: Frame, k: Int, size: Int) {
+  spec samples = frame.signal()[k * 912..size]
+  spec end = state.after(samples).beam
+
+  require k >= 1, k * 912 <= size <= signal.samples_per_frame
+  require state.beam == Beam { lines: k, is_at_pulse: true, has_frame_lock: true }
+
+  claim end.is_at_pulse and end.has_frame_lock
+
+  decreases 262 - k
+
+  if samples.size >= lookahead {
+    console_line(frame, k)
+    prove samples[..lookahead] == from_line(frame, k)[..lookahead]
+    keeps_the_lock(state.after_line(samples[..lookahead]), frame, k + 1, size)
+  }
+}

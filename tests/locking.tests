@@ -78,3 +78,11 @@ test "a short second or third pulse loses the lock for that frame, though the pi
   set.watch(bar())
   expect bar_row(set) == 120 and set.is_locked()
 }
+
+test "after any run of lost lines, the next frame is locked just if it's in place" {
+  (first, lost) = (each(3, 130), each(0..=20))
+  var set = watching_the_bar()
+  set.receive(without_lines(first, lost))
+  set.watch(bar())
+  expect set.is_locked() == (set.picture == watching_the_bar().picture)
+}
