@@ -85,7 +85,7 @@ For a demo, run `stet build demo/main.stet -o tmp/demo && tmp/demo tmp/pictures`
 | `set.receive(samples)` | Filters any signal sample by sample, in pieces of any size. |
 | `set.watch(frame)` | Does exactly what `receive(frame.encode())` does, from precomputed tables. A set that's out of step filters the samples until it has locked on again, and so does any set for a frame that was given a palette or has a border. |
 | `set.picture` | The screen: 640 x 240 pixels, as `rgba` bytes or by `pixel(x, y)`. Show each row twice. |
-| `set.is_locked()`, `set.frames_scanned` | Whether the set is following the pulses, and how many pictures it has finished. Being locked doesn't say where the picture is. After a jump in the signal, the picture can still be out of place until that frame ends, or the next one if four or five lines were lost. |
+| `set.is_locked()`, `set.frames_scanned` | Whether the set is following the pulses and has found the start of its frame, by the rule under "Lock" below, and how many pictures it has finished. A jump in the middle of a frame can still leave a locked picture out of place until that frame ends. |
 
 The color wave is exactly two pixels long, so patterns of single pixels come out like this:
 
@@ -105,6 +105,7 @@ Your own color R, G, B is sent as `y = (12R + 20G + 5B) / 74`, `u = (B - 2y) / 4
 
 - **Lines.** A pulse is a fall to 16 samples that are all below 40. A line ends at the first pulse that's 872 to 916 samples from its start, or else after 916.
 - **Frames.** A frame ends at a long pulse once 259 lines have been scanned, or else after 276. A long pulse is one that's still low at samples 160..176.
+- **Lock.** The set is locked while a pulse starts its next line, in a frame that began with a long pulse. Once it scans the second or the third line of its frame, and that line wasn't started by a long pulse, it isn't locked for the rest of that frame, even if the picture is in place. Long pulses aren't looked for after that, so a jump in the middle of a frame can leave the picture out of place until the set ends that frame, by the rule above.
 - **Color.** The burst sets the line's phase, to the nearest sample. If it has less than half its strength, or no pulse started the line, the line is gray.
 - **Noise.** Up to 39 levels either way never moves a row of a steady picture. Each line's burst is judged alone. It withstands any noise of up to 15 levels either way. Evenly spread random noise can be larger. By calculation, at 30 levels a line with no burst flashes in color about once in 6 million, and at 39, once in 10,000, which is once in 40 frames of such lines. A line with a burst turns gray about a quarter as often.
 - **Filters.** `u` and `v` are the signal times each wave, smoothed by a mean of 8 samples and then of 4. A comb takes the mean of those and the row above's, if both rows have a burst. `y` is the signal less that color's wave, softened by weights of 1, 2 and 1.
@@ -136,6 +137,7 @@ These hold for every frame, palette, border and signal, and whatever the set was
 - **A line with no color reference is gray,** until the beam next draws that row. That's a line that no pulse started, or that has less than half of a burst in the burst's place.
 - **With no pulses, the set keeps its own pace.** Once 932 samples have come with none below 40, and for as long as that lasts, each 276 lines of 916 samples finish one more picture, and the set isn't locked. Whatever the signal, a scan takes 872 to 916 samples, and a frame isn't cut short before the bottom of the picture.
 - **A new set isn't locked until it has had a long pulse,** wherever it joins the signal.
+- **Once its third line is scanned, the set is only locked in a frame that began with three long pulses.** In such a frame, it's locked whenever a pulse starts its next line.
 - **Nothing can crash the set or hang it.** `watch` and `receive` always return, short of running out of memory, and no index, shift or sum in the package can go wrong.
 
 The next rules are about a clean signal, which is one that you `watch`, or `receive` just as `encode` made it. They don't cover one that you've spoiled.
@@ -146,6 +148,7 @@ The next rules are about a clean signal, which is one that you `watch`, or `rece
 A set is *in step* when it's new, or has just scanned a whole clean frame from its first line. Being locked isn't enough. These hold for a clean signal, on a set that's in step. A *frame pixel* is one that you draw, and is two of the picture's pixels wide.
 
 - **The set stays in step,** whatever the palettes and the border. If a frame was given no palette and has no border, `watch` draws it from the tables.
+- **It stays locked throughout,** after every sample. A new set is locked from the first line that it scans.
 - **A row without `has_burst` is gray.**
 - **A flat area keeps its palette color.** A frame pixel is shown in its palette's `color_of` if its row has a burst, and its index goes on for three more to each side. Past the end of a row, the border's index counts, so that holds right up to the side of the picture. Under a comb, the row above has to send that color there too.
 - **Dithering melts.** Under a notch, two indexes that take turns along a row are shown as one color, apart from three frame pixels at each end of the run.

@@ -45,7 +45,12 @@ pub fn Beam.locked_at_last_line() -> Beam {
   Beam { lines_scanned: signal.lines_per_frame - 1, has_frame_lock: true }
 }
 
-// Returns whether pulses started both the current frame and the next line.
+pub fn Beam.is_at_last_line(self) -> Bool {
+  @is_at_pulse and @lines_scanned == signal.lines_per_frame - 1
+}
+
+// Returns whether a pulse starts the next line, and long ones have started each of the frame's
+// first three lines so far.
 pub fn Beam.is_locked(self) -> Bool { @is_at_pulse and @has_frame_lock }
 
 pub spec fn Beam.state(self) -> timing.Beam {
@@ -87,6 +92,9 @@ pub simd fn Beam.scan(edit self, samples: [u8]) -> Scan {
   } else if @lines_scanned == own_frame_lines {
     (@lines_scanned, @has_frame_lock) = (0, false)
   }
+
+  // One long pulse may be silence, or not the first of a frame's three.
+  if @lines_scanned < signal.long_pulse_lines and not has_long_pulse { @has_frame_lock = false }
 
   row = RowNumber.of(@lines_scanned - signal.first_picture_line)
   next_pulse = find_next_pulse(samples)

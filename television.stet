@@ -51,8 +51,9 @@ pub fn Television.new(filter: Filter = :notch) -> Television {
   Television { filter, picture: Picture.black(), beam: Beam.new() }
 }
 
-// Returns whether the set is following the signal's timing pulses, and not its own pace. If the
-// signal has jumped, the picture can still be out of place until that frame ends.
+// Returns whether the set is following the signal's timing pulses, and not its own pace. It isn't
+// for the rest of a frame, once one of that frame's first three lines has had no long pulse. A jump
+// in the middle of a frame can still leave the picture out of place until the set ends that frame.
 pub fn Television.is_locked(self) -> Bool { @beam.is_locked() }
 
 // Shows one frame from a console, with exactly the effect of `receive(frame.encode())`. While the
@@ -74,7 +75,7 @@ pub fn Television.watch(edit self, frame: Frame) {
 
   // A set that's in step stays in step, and shows the whole frame, whatever is in it.
   claim if (old self).is_in_step() {
-    @is_in_step() and model.has_rows(@picture.rgba, frame, @filter, picture.height)
+    @is_in_step() and @is_locked() and model.has_rows(@picture.rgba, frame, @filter, picture.height)
   }
 
   // Falling back would give the same pixels, so this says that it doesn't.
@@ -109,7 +110,7 @@ fn Television.plain_watch(edit self, frame: Frame) { @receive(frame.encode()) }
 // Returns whether a console's frame that came next would be scanned from its first line. A line is
 // only scanned once the next has begun, so a set that has followed a frame still holds its last.
 internal fn Television.is_in_step(self) -> Bool {
-  (@beam == Beam.locked_at_last_line() and @pending == console.blank_line)
+  (@beam.is_at_last_line() and @pending == console.blank_line)
     or (@beam == Beam.new() and @pending.is_empty())
 }
 

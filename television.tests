@@ -22,3 +22,10 @@ test "the count of frames stops at its limit, on either path" {
     expect set.frames_scanned == Int.max_value()
   }
 }
+
+test "a frame that only lost its lock leaves the set on the table-driven path" {
+  var samples = random_frame(4).encode(), set = Television.new()
+  samples[2 * 912 + 64..2 * 912 + 848].fill(80)
+  set.receive(samples)
+  expect set.is_in_step() and not set.is_locked()
+}

@@ -76,10 +76,13 @@ pub spec data Beam { lines: Int, is_at_pulse: Bool, has_frame_lock: Bool }
 // The beam once it has scanned a line.
 pub spec fn Beam.after(self, line: [u8]) -> Beam {
   is_at_pulse = next_pulse(line) is not none
-  if @is_at_pulse and is_long_pulse(line, 0) and @lines >= 259 {
+  is_long = @is_at_pulse and is_long_pulse(line, 0)
+  if is_long and @lines >= 259 {
     Beam { lines: 1, is_at_pulse, has_frame_lock: true }
   } else if @lines == 276 {
     Beam { lines: 1, is_at_pulse, has_frame_lock: false }
+  } else if @lines + 1 <= 3 and not is_long {
+    Beam { lines: @lines + 1, is_at_pulse, has_frame_lock: false }
   } else {
     Beam { lines: @lines + 1, is_at_pulse, has_frame_lock: @has_frame_lock }
   }
