@@ -1,6 +1,7 @@
 // Rules that take several calls to state. Each function makes the calls, and is proved to return
 // true.
 
+import bytes
 import ./console { Frame }
 import ./filters { Filter }
 import ./model
@@ -265,5 +266,27 @@ pub fn stripes_turn_into_colors(frame: Frame, first: u8, second: u8, x: Int, y: 
   proof model.pixel_is_drawn(set.picture.rgba, frame, :notch, 2 * x + 1, y)
   every at in 2 * x..2 * x + 2 {
     set.picture.pixel(at, y).red != set.picture.pixel(at, y).green
+  }
+}
+
+// A frame that's saved reads back equal, and is sent exactly as the original is.
+pub fn frames_read_back(frame: Frame) -> Bool {
+  claim result
+
+  back = bytes.try_decode<Frame>(bytes.encode(frame)) else return false
+  back == frame and back.encode() == frame.encode()
+}
+
+pub fn palettes_read_back(colors: Palette) -> Bool {
+  claim result
+
+  bytes.try_decode<Palette>(bytes.encode(colors)) == colors
+}
+
+// Whatever the bytes are, a frame or a palette that's read from them sends no pulse of its own.
+pub proof fn nothing_read_looks_like_a_pulse(saved: [u8], index: u8, quarter: signal.Phase) {
+  claim if bytes.try_decode<Frame>(saved) is some(frame) { signal.has_clean_pulses(frame.encode()) }
+  claim if bytes.try_decode<Palette>(saved) is some(colors) {
+    colors.entries[index].level(quarter) >= 40
   }
 }
