@@ -20,6 +20,7 @@
 14. A frame has no border until I set one, however it was made, and pays nothing for borders in speed. Setting one changes nothing else in the frame, and giving the frame a palette or flipping its rows keeps it.
 15. Whatever the palettes and the border, noise of up to 39 levels either way never moves a row of a steady picture, and noise of up to 15 never colors a row that has no burst.
 16. Once its third line is scanned, the set is only locked in a frame that began with three long pulses. On a clean signal it stays locked throughout.
+17. A frame that I save and read back is sent exactly as the original is. Nothing that I can read back looks like a pulse.
 
 ## Other rules that a user would notice
 - The screen is never cleared. A row keeps its pixels until the beam next passes over it, so in the middle of a scan the picture has parts of two frames.

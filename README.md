@@ -65,6 +65,28 @@ fn main() {
 }
 ```
 
+A frame can be saved in Stet's standard binary format, alone or in a record of your own, and so can a palette.
+
+```stet
+import bytes { Bytes }
+import retro/oldtv { Frame, Palette, Rgb }
+
+data Save is Bytes { level: Int, frame: Frame }
+
+fn main() {
+  var frame = Frame.new()
+  frame.set_palette(Palette.from_colors([Rgb { red: 41, green: 173, blue: 255 }]))
+  frame.border = 0
+
+  saved = bytes.encode(Save { level: 3, frame })
+  if bytes.try_decode<Save>(saved) is some(save) {
+    Console.print("{save.frame == frame}")  // true
+  } else {
+    Console.print("That isn't a saved game.")
+  }
+}
+```
+
 For a demo, run `stet build demo/main.stet -o tmp/demo && tmp/demo tmp/pictures`. It saves six BMP pictures of a sunset, whose balloon is drawn only in gray, and one of a harbor in its own colors, with a change of palette at the water line and a border in its sky's index.
 
 ## Using it
@@ -81,6 +103,7 @@ For a demo, run `stet build demo/main.stet -o tmp/demo && tmp/demo tmp/pictures`
 | `frame.border` | One palette index for the whole frame, or `none`, as it is until you set it. It's sent beside each row, in that row's palette. The picture is still 640 x 240, so a border only shows in the six pixels at each side, or when the picture leans. |
 | `frame.alternate_wave(frame_number)` | Flips the color wave on every other row. |
 | `frame.encode()` | Returns the signal, a byte for each sample. |
+| `bytes.encode(frame)`, `bytes.try_decode<Frame>(saved)` | Saves a frame with its rows, palettes and border, and reads it back. The same goes for a `Palette`. A frame that was given no palette still has none, and takes 78 KB. One that was takes up to 450 KB, since each row's palette is written out. Reading gives `none` for bytes that don't hold a sound frame or palette, such as ones that are cut short, have the wrong number of rows, or have a color whose wave would fall as low as a pulse. There's no checksum, so damage that leaves a sound frame isn't noticed. |
 | `Television.new(filter)` | Makes a set with a `:notch` or `:comb` filter. You can change `set.filter` later. |
 | `set.receive(samples)` | Filters any signal sample by sample, in pieces of any size. |
 | `set.watch(frame)` | Does exactly what `receive(frame.encode())` does, from precomputed tables. A set that's out of step filters the samples until it has locked on again, and so does any set for a frame that was given a palette or has a border. |
@@ -160,13 +183,15 @@ These hold for a clean signal with noise added, whatever the palettes and the bo
 - **Noise of up to 39 levels either way never moves a row.** Each row is drawn from just the samples where the console put it, and the set is locked after each frame.
 - **Noise of up to 15 never colors a row that has no burst.** Nor can it take a burst away or turn it.
 
-The rest are about making frames and palettes.
+The rest are about making and saving frames and palettes.
 
 - **A frame has no border until you set one,** whether `new`, `from_indexes` or `from_rgba` made it. `set_palette`, `set_rows_palette` and `alternate_wave` keep the one that it has.
 - **Your colors are sent by the formula above.** `palette.color_of` is within 2 steps of the color that you gave in each of red, green and blue, and a gray stays gray. `from_colors` refuses exactly the wrong counts. `set` and `copy_entry` change just their entry, and a copy equals its original.
 - **A palette goes to just the rows that you name,** and leaves pixels, bursts and flips alone. `set_rows_palette` refuses exactly the ranges that have an end outside the frame, and then changes nothing.
 - **`from_rgba` gives each pixel its own color's index,** in a palette of the distinct colors in the order that they first appear. It refuses exactly the wrong sizes and the art with over 256 colors.
 - **`from_indexes` fills a frame row by row,** and refuses exactly the wrong sizes. `alternate_wave` flips the odd rows of an even frame and the even rows of an odd one, and changes nothing else.
+- **A frame that you save reads back equal, and is sent exactly as the original is.** A palette reads back equal too.
+- **Nothing that you can read back looks like a pulse,** whatever the bytes are.
 
 proved.stet has the rules that take several calls to state, and proofs/ has the lemmas.
 
@@ -179,4 +204,5 @@ The coordinates that you give `pixel` and `palette_of`, the arguments of `color_
 - Which color stripes or a dither turn into, and what a comb or an alternating wave makes of stripes and checkerboards.
 - That noise which stays clear of the threshold doesn't stop a set that's out of step from locking on, and that it catches the next pulse after up to ten missing ones. With a border, locking on is tested through noise of 15 levels.
 - That the border shows when the picture leans.
+- Which bytes are refused, that a frame can be saved inside another program's record, and that one saved before there were palettes still opens.
 - Sixty frames a second. test/pace.sh fails if a native or Wasm build takes over 16.7 ms on any row of the table above, or with a border, even in a new palette for every row. It also checks that all four builds draw the same pictures of that noise. The gate doesn't check JavaScript's times. bench/js-pace.sh, which is run by hand, checks all but the last two rows.

@@ -1,5 +1,6 @@
 // The console, which turns rows of palette indexes into a signal.
 
+import bytes { Bytes }
 import cpu/simd512
 import ./art { Art, ArtError }
 import ./palette { Palette }
@@ -25,6 +26,8 @@ pub data Frame {
   // The index that's sent beside each row in place of black, in that row's own palette.
   border: u8? = none,
 } where rows.size == height and (palettes.is_empty() or palettes.size == height)
+
+Frame is Bytes
 
 pub data WrongSize { size: Size }
 

@@ -1,6 +1,7 @@
 // The colors that the console sends for a row's indexes. In the built-in palette, an index's high
 // four bits are its hue, and the low four its brightness.
 
+import bytes { Bytes }
 import math { tau }
 import ./picture { Rgb }
 import ./signal
@@ -38,6 +39,9 @@ pub const colors: [Color; 256] = all_colors()
 pub type Palette { internal readonly entries: [Color; 256] }
 
 Palette is Equal
+
+// It's saved as what's sent for each index. A reader refuses an entry that `Color` doesn't allow.
+pub Palette is Bytes
 
 pub data WrongColorCount { count: Size }
 
