@@ -1,7 +1,7 @@
 # Notes
 
 ## Open questions about the spec
-- What should a border send in the burst's place, samples 76 to 139, on a row that has no burst? The ticket has it fill that too, but the set would take a colored border's wave for a burst, and show the row in color. That breaks rules 2 and 13. Even the faintest wave would let less noise fake a burst. So the border's brightness is sent there without its wave, which for a gray border is just what the ticket asks.
+None.
 
 ## Rules that must always hold
 1. Watching a frame gives me exactly the pixels that filtering its signal sample by sample does, whatever its palettes and its border, and whatever the set was shown before.
@@ -21,6 +21,7 @@
 15. Whatever the palettes and the border, noise of up to 39 levels either way never moves a row of a steady picture, and noise of up to 15 never colors a row that has no burst.
 16. Once its third line is scanned, the set is only locked in a frame that began with three long pulses. On a clean signal it stays locked throughout.
 17. A frame that I save and read back is sent exactly as the original is. Nothing that I can read back looks like a pulse.
+18. A row with no burst sends only the border's brightness in the burst's place.
 
 ## Other rules that a user would notice
 - The screen is never cleared. A row keeps its pixels until the beam next passes over it, so in the middle of a scan the picture has parts of two frames.
@@ -28,6 +29,7 @@
 - A line is scanned only once 932 samples from its start have arrived. A whole frame's picture is still complete when its last sample has, since the frame ends with blank lines.
 - A new set is in step with a console that starts when it does, so its first picture is steady.
 - The set catches the next pulse after up to ten missing ones. After more, the picture leans until the beam has drifted all the way around, and if it has missed the start of a frame, the picture rolls.
+- Silence at level 0 begins just as a long pulse does. So if a pulse follows it at the right time, the set can say that it's locked for a line, until it has scanned the next.
 - A gray line has its color wave filtered out, so losing the burst doesn't bring fine stripes back.
 - A comb lets color bleed down by one row. On the top row, and under a gray one, it works as a notch.
 - The picture fades into its border, or into black if it has none, over the six pixels at each side, which may have colored fringes.

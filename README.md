@@ -131,6 +131,7 @@ Your own color R, G, B is sent as `y = (12R + 20G + 5B) / 74`, `u = (B - 2y) / 4
 - **Lock.** The set is locked while a pulse starts its next line, in a frame that began with a long pulse. Once it scans the second or the third line of its frame, and that line wasn't started by a long pulse, it isn't locked for the rest of that frame, even if the picture is in place. Long pulses aren't looked for after that, so a jump in the middle of a frame can leave the picture out of place until the set ends that frame, by the rule above.
 - **Color.** The burst sets the line's phase, to the nearest sample. If it has less than half its strength, or no pulse started the line, the line is gray.
 - **Noise.** Up to 39 levels either way never moves a row of a steady picture. Each line's burst is judged alone. It withstands any noise of up to 15 levels either way. Evenly spread random noise can be larger. By calculation, at 30 levels a line with no burst flashes in color about once in 6 million, and at 39, once in 10,000, which is once in 40 frames of such lines. A line with a burst turns gray about a quarter as often.
+- **Lost samples and dropouts.** Lost samples can bring a border or a picture into the burst's place, and so color a row that has no burst. A brief dropout or a few lost samples can roll the picture, just as missing pulses can. Sixteen samples at level 0 near the end of a frame, or 41 that are lost in its middle, can roll it for the next 19 frames.
 - **Filters.** `u` and `v` are the signal times each wave, smoothed by a mean of 8 samples and then of 4. A comb takes the mean of those and the row above's, if both rows have a burst. `y` is the signal less that color's wave, softened by weights of 1, 2 and 1.
 - **Pixels.** Red, green and blue are twice `y + 1.25v`, `y - 0.5u - 0.75v` and `y + 2u`. It's all done in integers, and rounded once.
 
@@ -204,5 +205,6 @@ The coordinates that you give `pixel` and `palette_of`, the arguments of `color_
 - Which color stripes or a dither turn into, and what a comb or an alternating wave makes of stripes and checkerboards.
 - That noise which stays clear of the threshold doesn't stop a set that's out of step from locking on, and that it catches the next pulse after up to ten missing ones. With a border, locking on is tested through noise of 15 levels.
 - That the border shows when the picture leans.
+- The examples under "Lost samples and dropouts".
 - Which bytes are refused, that a frame can be saved inside another program's record, and that one saved before there were palettes still opens.
 - Sixty frames a second. test/pace.sh fails if a native or Wasm build takes over 16.7 ms on any row of the table above, or with a border, even in a new palette for every row. It also checks that all four builds draw the same pictures of that noise. The gate doesn't check JavaScript's times. bench/js-pace.sh, which is run by hand, checks all but the last two rows.

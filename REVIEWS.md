@@ -1,4 +1,5 @@
 # Reviews
+The owner has since settled all five of the questions below. README.md and NOTES.md say what holds today.
 
 ## 2027-01-07, after borders
 **No bug found.**

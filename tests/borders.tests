@@ -212,6 +212,14 @@ test "noise of 14 levels doesn't color a row with no burst beside a red border" 
   expect shown(samples).pixel(320, 100) == rgb(142, 142, 142)
 }
 
+test "lost samples can bring a border into the burst's place, and color a gray row" {
+  var frame = sky(1)
+  frame.rows[100].has_burst = false
+  var samples = frame.encode()
+  samples.remove_range(119 * 912 + 64, 119 * 912 + 80)
+  expect shown(samples).pixel(320, 100) == rgb(72, 224, 0)
+}
+
 // The burst and the samples that the filters see are left clean, so only a move could show.
 test "noise of 39 levels moves no row, whatever the palettes and the border" (
   seed: u64,

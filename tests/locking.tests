@@ -86,3 +86,31 @@ test "after any run of lost lines, the next frame is locked just if it's in plac
   set.watch(bar())
   expect set.is_locked() == (set.picture == watching_the_bar().picture)
 }
+
+test "a brief dropout or a few lost samples can roll the picture, which then comes back" {
+  var set = watching_the_bar(), samples = bar().encode()
+  if each(true, false) {
+    samples[259 * 912 + 880..259 * 912 + 896].fill(0)
+  } else {
+    samples.remove_range(100 * 912 + 400, 100 * 912 + 441)
+  }
+
+  set.receive(samples)
+  for _ in 0..19 {
+    set.watch(bar())
+    expect not set.is_locked() and set.picture != watching_the_bar().picture
+  }
+
+  set.watch(bar())
+  expect set.is_locked() and bar_row(set) == 120
+}
+
+test "a short silence at level 0 passes for a long pulse, but only until the next line is scanned" {
+  var set = Television.new()
+  samples = bar().encode()
+  set.receive(List.filled(500, u8(0)))
+  set.receive(samples[99 * 912 + 500..101 * 912])
+  expect set.is_locked()
+  set.receive(samples[101 * 912..102 * 912])
+  expect not set.is_locked()
+}
