@@ -64,7 +64,6 @@ pub fn locks_on_three_long_pulses(filter: Filter, samples: [u8]) -> ProofOnly<Bo
   claim result
 
   var set = Television.new(filter)
-  prove set.held() + samples == samples
   proof scanning.checks_long_pulses(set.state(), samples)
   set.receive(samples)
   spec (beam, starts) = (set.state().beam, timing.long_starts(samples, true))

@@ -140,11 +140,7 @@ pub proof fn checks_long_pulses(state: State, samples: [u8]) {
   if samples.size >= lookahead {
     spec line = samples[..lookahead]
     spec (next, rest) = (state.after_line(line), samples[timing.line_size(line)..])
-    spec later = timing.long_starts(rest, next.beam.is_at_pulse)
     checks_long_pulses(next, rest)
-    prove starts.size == later.size + 1
-      and every at in 0..later.size { starts[at + 1] == later[at] }
-    prove every at in 1..starts.size { starts[at] == later[at - 1] }
   }
 }
 
@@ -168,15 +164,10 @@ pub proof fn locks_on_the_first_line(state: State, held: [u8], frame: Frame, siz
     if held.size > 0 {
       passes_the_held_line(state, frame)
       prove (held + samples)[..lookahead] == (console.blank_line[..] + frame.signal())[..lookahead]
-      prove (held + samples)[912..] == samples
-    } else {
-      prove held + samples == samples
     }
 
-    prove state.after(held + samples) == start.after(samples)
     if size >= lookahead {
       console_line(frame, 0)
-      prove samples[..lookahead] == from_line(frame, 0)[..lookahead]
       keeps_the_lock(start.after_line(samples[..lookahead]), frame, 1, size)
     }
   }
@@ -195,7 +186,6 @@ proof fn keeps_the_lock(state: State, frame: Frame, k: Int, size: Int) {
 
   if samples.size >= lookahead {
     console_line(frame, k)
-    prove samples[..lookahead] == from_line(frame, k)[..lookahead]
     keeps_the_lock(state.after_line(samples[..lookahead]), frame, k + 1, size)
   }
 }

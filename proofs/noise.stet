@@ -44,12 +44,6 @@ proof fn keeps_step_for_a_line(state: State, frame: Frame, noisy: [u8], k: Int, 
   claim next.has_kept_step(noisy, k + 1, y)
 
   noisy_line(frame, noisy, k)
-  if 19 <= k < 259 {
-    spec drawing = state.drawing(window_of(line), state.beam.burst(line))
-    prove next.rgba == with_row(state.rgba, k - 19, drawing)
-    prove drawing.is_in(model.row_of(next.rgba, k - 19))
-    prove k == 19 + y or model.row_of(next.rgba, y) == model.row_of(state.rgba, y)
-  }
 }
 
 proof fn passes_a_noisy_line(state: State, frame: Frame, noisy: [u8], k: Int) {
@@ -91,7 +85,6 @@ proof fn passes_a_noisy_held_line(state: State, held: [u8], frame: Frame, noisy:
   }
 
   if signal.is_near(held, console.blank_line, 39) {
-    prove every at in 0..lookahead { (line[at] < 40) == (at < 64 or at >= 912) }
     prove timing.is_pulse(line, 912)
     prove (held + noisy)[912..] == noisy
   }
@@ -115,9 +108,7 @@ pub proof fn follows_through_noise(state: State, held: [u8], frame: Frame, noisy
 
   spec start = if held.size == 0 { state } else { state.after_line((held + noisy)[..lookahead]) }
   passes_a_noisy_held_line(state, held, frame, noisy)
-  prove held.size > 0 or held + noisy == noisy
   noisy_line(frame, noisy, 0)
-  passes_a_noisy_line(start, frame, noisy, 0)
   keeps_step(start.after_line(sent_line(noisy, 0)), frame, noisy, 1, y)
   leaves_a_noisy_line(frame, noisy)
 }
@@ -130,7 +121,6 @@ pub proof fn stays_gray_in_noise(state: State, frame: Frame, noisy: [u8], y: Int
 
   if signal.is_near(noisy, frame.signal(), 15) {
     spec line = sent_line(noisy, 19 + y)
-    prove every at in 0..912 { -15 <= line[at] - frame.level_at(19 + y, at) <= 15 }
     bursts_withstand_noise(frame.rows[y], frame.palette_of(y), frame.border, line)
   }
 }
