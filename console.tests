@@ -1,4 +1,4 @@
-fn line_of(samples: [u8], line: Int) -> [u8] { samples[line * 912..(line + 1) * 912] }
+import ./tests/helpers { line_of }
 
 test "a picture line, worked by hand" {
   var frame = Frame.new()

@@ -1,5 +1,6 @@
 import random
 import ./console { Frame, Row }
+import ./tests/helpers { with_noise }
 
 // Scans as many lines as the samples allow.
 fn Beam.scan_all(edit self, samples: [u8]) -> List<Scan> {
@@ -68,7 +69,7 @@ test "after a few missing pulses, the beam catches the next one" {
 
 test "noise that stays clear of the threshold doesn't move the beam" (seed: u64) {
   var rng = random.new(seed), beam = Beam.new()
-  noisy = Frame.new().encode().map(level => u8(max(0, level + rng.below(79) - 39)))
+  noisy = with_noise(Frame.new().encode(), 39, edit rng)
   scans = beam.scan_all(noisy)
   expect beam.is_locked() and scans.all(scan => scan.size == 912) and scans[19].row == 0
 }
@@ -76,7 +77,7 @@ test "noise that stays clear of the threshold doesn't move the beam" (seed: u64)
 test "the beam locks through such noise too, wherever it joins the signal" (seed: u64) {
   set_time_limit(120s)
   var rng = random.new(seed), beam = Beam.new()
-  noisy = stripes().map(level => u8(max(0, level + rng.below(79) - 39)))
+  noisy = with_noise(stripes(), 39, edit rng)
   scans = beam.scan_all(noisy.repeat(23)[rng.below(signal.samples_per_frame)..])
   expect beam.is_locked() and beam.lines_scanned == 261
   for row in 0..240 {

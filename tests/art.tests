@@ -2,7 +2,7 @@
 
 import oldtv { ArtError, Frame, Palette, Rgb }
 import random
-import ./helpers { picture_of, rgb }
+import ./helpers { picture_on_both_paths, rgb }
 
 const pixel_count = 320 * 240
 
@@ -21,7 +21,7 @@ test "colors that are sent alike are still distinct, and alpha is ignored" {
   rgba[..12].copy_from([100, 100, 100, 255, 99, 99, 99, 255, 100, 100, 100, 0])
   frame = Frame.from_rgba(rgba)
   expect frame.rows[0].pixels[..4] == [0, 1, 0, 2]
-  expect picture_of(frame).pixel(320, 120) == rgb(255, 0, 2)
+  expect picture_on_both_paths(frame).pixel(320, 120) == rgb(255, 0, 2)
 }
 
 test "art can have 256 colors, but not a 257th in its very last pixel" {

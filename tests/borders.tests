@@ -3,30 +3,22 @@
 import oldtv { Filter, Frame, Palette, Television }
 import random
 import ./helpers {
-  frame_of, is_gray_row, picture_of, random_frame, random_frame_with_palettes, rgb, shown, white,
+  frame_of, is_gray_row, line_of, picture_from_signal, picture_on_both_paths, random_frame,
+  random_frame_with_palettes, rgb, sky, white, with_noise,
 }
 
 const red = rgb(255, 0, 0)
 const shown_sky = rgb(42, 174, 254)
 
-// Border 0 is the sky's own color, 1 is red, and the rest are black.
-fn sky(border: u8?) -> Frame {
-  var frame = Frame.new()
-  frame.set_palette(Palette.from_colors([rgb(41, 173, 255), red]))
-  frame.border = border
-  frame
-}
-
-fn line_of(samples: [u8], line: Int) -> [u8] { samples[line * 912..(line + 1) * 912] }
-
 test "the sky has fringes, until it has a border of its own color" {
-  fringed = picture_of(sky(none))
+  fringed = picture_on_both_paths(sky(none))
   expect fringed.pixel(0, 120) == rgb(65, 83, 199) and fringed.pixel(639, 120) == rgb(17, 148, 123)
 
   var frame = sky(0)
   is_flipped = each(false, true)
   for edit row in frame.rows { row.is_flipped = is_flipped }
-  expect picture_of(frame, each(Filter.all)).rgba == [u8(42), 174, 254, 255].repeat(640 * 240)
+  expect picture_on_both_paths(frame, each(Filter.all)).rgba
+    == [u8(42), 174, 254, 255].repeat(640 * 240)
 }
 
 test "a red border's samples, worked by hand" {
@@ -45,7 +37,7 @@ test "a red border's samples, worked by hand" {
 }
 
 test "a red border tints the sky's sides, and a black one is the same as none" {
-  picture = picture_of(sky(1), each(Filter.all))
+  picture = picture_on_both_paths(sky(1), each(Filter.all))
   expect picture.pixel(0, 120) == rgb(146, 59, 155)
   expect picture.pixel(639, 120) == rgb(139, 150, 147)
   for x in 5..=634 { expect picture.pixel(x, 120) == shown_sky }
@@ -59,7 +51,7 @@ test "a water line carries on into the border" {
   frame.set_rows_palette(120, 239, Palette.from_colors([rgb(0, 0, 255)]))
   expect frame.border == 0
 
-  (notch, comb) = (picture_of(frame), picture_of(frame, :comb))
+  (notch, comb) = (picture_on_both_paths(frame), picture_on_both_paths(frame, :comb))
   expect notch.pixel(0, 119) == rgb(255, 0, 2) and notch.pixel(0, 120) == rgb(0, 0, 254)
   expect comb.pixel(0, 120) == rgb(140, 13, 142) and comb.pixel(0, 121) == rgb(0, 0, 254)
 }
@@ -140,7 +132,7 @@ test "on a row with no burst, a gray border fills the burst's place too" {
 test "a colored border isn't taken for a burst" {
   var frame = sky(1)
   frame.rows[120].has_burst = false
-  expect is_gray_row(picture_of(frame, each(Filter.all)), 120)
+  expect is_gray_row(picture_on_both_paths(frame, each(Filter.all)), 120)
   expect line_of(frame.encode(), 19 + 120)[72..144]
     == [u8(101), 190, 141, 52] + [u8(121)].repeat(64) + [u8(101), 190, 141, 52]
 }
@@ -157,7 +149,7 @@ test "the faintest border doesn't help noise of 15 levels to fake a burst" {
     samples[at] = u8(samples[at] + 15 * [1, 0, -1, 0][at % 4])
   }
 
-  expect is_gray_row(shown(samples), 0)
+  expect is_gray_row(picture_from_signal(samples), 0)
 }
 
 test "a border changes only six pixels at each side, and leaves gray rows gray" (
@@ -166,7 +158,8 @@ test "a border changes only six pixels at each side, and leaves gray rows gray" 
   filter: Filter,
 ) {
   frame = random_frame_with_palettes(seed)
-  (plain, bordered) = (picture_of(frame, filter), picture_of(Frame { ..frame, border }, filter))
+  (plain, bordered) =
+    (picture_on_both_paths(frame, filter), picture_on_both_paths(Frame { ..frame, border }, filter))
   for y, row in frame.rows {
     (from, to) = (4 * (640 * y + 6), 4 * (640 * y + 634))
     expect bordered.rgba[from..to] == plain.rgba[from..to]
@@ -185,7 +178,7 @@ test "a row's line is black for its last four samples, whatever the row is like"
     expect line[908..] == [80, 80, 80, 80]
   }
 
-  expect shown(samples).pixel(639, 120) == rgb(139, 150, 147)
+  expect picture_from_signal(samples).pixel(639, 120) == rgb(139, 150, 147)
 }
 
 // Red's wave falls to 52, which is only 12 levels above the threshold.
@@ -195,7 +188,7 @@ test "a dip just before a pulse doesn't move the row" {
   frame.rows[100].pixels[160] = 1
   var samples = frame.encode()
   for at in 119 * 912 - size..119 * 912 { samples[at] -= depth }
-  expect shown(samples) == shown(frame.encode())
+  expect picture_from_signal(samples) == picture_from_signal(frame.encode())
 }
 
 // If the line started a sample early, one of the border's samples would be in the burst's place.
@@ -209,7 +202,7 @@ test "noise of 14 levels doesn't color a row with no burst beside a red border" 
     samples[at + 2] += 14
   }
 
-  expect shown(samples).pixel(320, 100) == rgb(142, 142, 142)
+  expect picture_from_signal(samples).pixel(320, 100) == rgb(142, 142, 142)
 }
 
 test "lost samples can bring a border into the burst's place, and color a gray row" {
@@ -217,7 +210,7 @@ test "lost samples can bring a border into the burst's place, and color a gray r
   frame.rows[100].has_burst = false
   var samples = frame.encode()
   samples.remove_range(119 * 912 + 64, 119 * 912 + 80)
-  expect shown(samples).pixel(320, 100) == rgb(72, 224, 0)
+  expect picture_from_signal(samples).pixel(320, 100) == rgb(72, 224, 0)
 }
 
 // The burst and the samples that the filters see are left clean, so only a move could show.
@@ -236,7 +229,7 @@ test "noise of 39 levels moves no row, whatever the palettes and the border" (
     }
   }
 
-  expected = shown(clean)
+  expected = picture_from_signal(clean)
   for _ in 0..2 {
     set.receive(noisy)
     expect set.is_locked() and set.picture == expected
@@ -247,8 +240,8 @@ test "the set locks on through noise with any border, wherever it joins" (seed: 
   set_time_limit(120s)
   var rng = random.new(seed), set = Television.new()
   clean = Frame { ..random_frame_with_palettes(seed), border }.encode()
-  noisy = clean.map(level => u8((level + rng.below(31) - 15).clamp(0, 255)))
+  noisy = with_noise(clean, 15, edit rng)
   set.receive(noisy[rng.below(noisy.size)..])
   for _ in 0..21 { set.receive(noisy) }
-  expect set.is_locked() and set.picture == shown(noisy)
+  expect set.is_locked() and set.picture == picture_from_signal(noisy)
 }

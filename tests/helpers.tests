@@ -1,3 +1,5 @@
+// Frames, signals and pictures that several test files need.
+
 import oldtv { Filter, Frame, Palette, Picture, Rgb, Television }
 import random
 
@@ -44,6 +46,28 @@ pub fn random_frame_with_palettes(seed: u64) -> Frame {
   frame
 }
 
+// Index 0 is the sky's blue, 1 is red, and the rest are black.
+pub fn sky_palette() -> Palette { Palette.from_colors([rgb(41, 173, 255), rgb(255, 0, 0)]) }
+
+// Every pixel has index 0 of the sky's palette.
+pub fn sky(border: u8?) -> Frame {
+  var frame = Frame { ..Frame.new(), border }
+  frame.set_palette(sky_palette())
+  frame
+}
+
+// Row 120 is white, and the rest are black.
+pub fn bar() -> Frame {
+  frame_of((_, y) => if y == 120 { white } else { black })
+}
+
+pub fn line_of(samples: [u8], line: Int) -> [u8] { samples[line * 912..(line + 1) * 912] }
+
+// Adds evenly spread noise, of up to this many levels either way.
+pub fn with_noise(samples: [u8], levels: Int, edit rng: random.Rng) -> List<u8> {
+  samples.map(level => u8((level + rng.below(2 * levels + 1) - levels).clamp(0, 255)))
+}
+
 pub fn is_gray(color: Rgb) -> Bool { color.red == color.green and color.green == color.blue }
 
 pub fn is_gray_row(picture: Picture, y: Int) -> Bool {
@@ -56,15 +80,16 @@ pub fn flat_color(picture: Picture, y: Int) -> Rgb? {
   if every x in 6..634 { picture.pixel(x, y) == color } { color } else { none }
 }
 
-// Returns what a new set shows for a signal.
-pub fn shown(samples: [u8], filter: Filter = :notch) -> Picture {
+// Returns what a new set shows once it has received the samples.
+pub fn picture_from_signal(samples: [u8], filter: Filter = :notch) -> Picture {
   var set = Television.new(filter)
   set.receive(samples)
   set.picture
 }
 
-// Returns what a new set shows, which has to be the same for the frame and for its signal.
-pub fn picture_of(frame: Frame, filter: Filter = :notch) -> Picture {
+// Returns what a new set shows once it has watched the frame. It also expects a set that receives
+// the frame's signal to end up the same.
+pub fn picture_on_both_paths(frame: Frame, filter: Filter = :notch) -> Picture {
   var watching = Television.new(filter), receiving = Television.new(filter)
   watching.watch(frame)
   receiving.receive(frame.encode())

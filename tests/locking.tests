@@ -1,11 +1,7 @@
 // When the set says that it's locked.
 
 import oldtv { Frame, Television }
-import ./helpers { black, frame_of, rgb, white }
-
-fn bar() -> Frame {
-  frame_of((_, y) => if y == 120 { white } else { black })
-}
+import ./helpers { bar, rgb }
 
 // Returns where the bar's white row is shown.
 fn bar_row(set: Television) -> Int? {

@@ -1,7 +1,9 @@
 // What the viewer sees.
 
 import oldtv { Filter, Rgb }
-import ./helpers { black, flat_color, frame_of, is_gray, is_gray_row, random_frame, shown, white }
+import ./helpers {
+  black, flat_color, frame_of, is_gray, is_gray_row, picture_from_signal, random_frame, white,
+}
 
 test "some of the palette's colors" {
   expect oldtv.color_of(black) == Rgb { red: 0, green: 0, blue: 0 }
@@ -12,7 +14,7 @@ test "some of the palette's colors" {
 test "every flat area keeps its palette color" {
   var frame = frame_of((x, y) => u8(y / 15 * 16 + x / 20))
   frame.alternate_wave()
-  picture = shown(frame.encode(), each(Filter.all))
+  picture = picture_from_signal(frame.encode(), each(Filter.all))
   for index in 0..256 {
     for y in index / 16 * 15 + 1..index / 16 * 15 + 15 {
       for x in index % 16 * 40 + 6..index % 16 * 40 + 34 {
@@ -24,7 +26,7 @@ test "every flat area keeps its palette color" {
 
 test "gray stripes turn into a false color, and into its opposite if they move by a pixel" {
   frame = frame_of((x, y) => if (x + y / 120) % 2 == 0 { 0x09 } else { 0x06 })
-  picture = shown(frame.encode(), each(Filter.all))
+  picture = picture_from_signal(frame.encode(), each(Filter.all))
 
   // The grays are 77 and 51, which is a mean of 64 and a swing of 13 in both u and v.
   expect flat_color(picture, 60) == Rgb { red: 161, green: 96, blue: 180 }
@@ -35,7 +37,8 @@ test "dithering melts: any two colors that take turns become one flat color" (
   a: [u8; 240],
   b: [u8; 240],
 ) {
-  picture = shown(frame_of((x, y) => if (x + y) % 2 == 0 { a[y] } else { b[y] }).encode())
+  picture =
+    picture_from_signal(frame_of((x, y) => if (x + y) % 2 == 0 { a[y] } else { b[y] }).encode())
   for y in 0..240 { expect flat_color(picture, y) is not none }
 }
 
@@ -46,35 +49,35 @@ test "with an alternating wave, a checkerboard's rows all melt into the same col
 ) {
   var frame = frame_of((x, y) => if (x + y) % 2 == 0 { a } else { b })
   frame.alternate_wave()
-  picture = shown(frame.encode(), filter)
+  picture = picture_from_signal(frame.encode(), filter)
   for y in 0..240 { expect flat_color(picture, y) == picture.pixel(320, 120) }
 }
 
 test "a row with no burst is gray, and the others aren't" (seed: u64, filter: Filter) {
   frame = random_frame(seed)
-  picture = shown(frame.encode(), filter)
+  picture = picture_from_signal(frame.encode(), filter)
   for y, row in frame.rows { expect is_gray_row(picture, y) == not row.has_burst }
 }
 
 test "a color without its burst keeps its brightness" {
   var frame = frame_of((_, y) => u8(y))
   for y in 0..240 { frame.rows[y].has_burst = false }
-  picture = shown(frame.encode())
+  picture = picture_from_signal(frame.encode())
   for y in 0..240 { expect flat_color(picture, y) == oldtv.color_of(u8(y % 16)) }
 }
 
 test "a signal that's a few samples late gives the same picture" {
   samples = random_frame(1).encode()
   late = concat([samples[..9000], samples[9000 - each(1..=4)..]])
-  expect shown(late) == shown(samples)
+  expect picture_from_signal(late) == picture_from_signal(samples)
 }
 
 test "with an alternating wave, a comb keeps stripes sharp and gray, and a notch can't" {
   var frame = frame_of((x, _) => if x % 2 == 0 { white } else { black })
   frame.alternate_wave()
-  expect not is_gray_row(shown(frame.encode(), :notch), 100)
+  expect not is_gray_row(picture_from_signal(frame.encode(), :notch), 100)
 
-  picture = shown(frame.encode(), :comb)
+  picture = picture_from_signal(frame.encode(), :comb)
   for y in 1..240 {
     expect [100, 101, 102, 103].map(x => picture.pixel(x, y).red) == [192, 192, 64, 64]
     for x in 6..634 { expect is_gray(picture.pixel(x, y)) }
@@ -82,7 +85,8 @@ test "with an alternating wave, a comb keeps stripes sharp and gray, and a notch
 }
 
 test "a comb lets color bleed down by one row" {
-  picture = shown(frame_of((_, y) => if y < 100 { 0x15 } else { 0x05 }).encode(), :comb)
+  picture =
+    picture_from_signal(frame_of((_, y) => if y < 100 { 0x15 } else { 0x05 }).encode(), :comb)
   expect flat_color(picture, 99) == oldtv.color_of(0x15)
   expect picture.pixel(300, 100).blue > picture.pixel(300, 100).red + 50
   expect flat_color(picture, 101) == oldtv.color_of(0x05)
@@ -91,7 +95,7 @@ test "a comb lets color bleed down by one row" {
 test "a comb takes no color from a gray row, or from the last frame" {
   var frame = frame_of((_, y) => if y % 2 == 0 { 0x18 } else { 0x88 })
   frame.rows[9].has_burst = false
-  picture = shown(frame.encode().repeat(2), :comb)
+  picture = picture_from_signal(frame.encode().repeat(2), :comb)
   expect flat_color(picture, 0) == oldtv.color_of(0x18)
   expect flat_color(picture, 10) == oldtv.color_of(0x18)
 }

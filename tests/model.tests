@@ -2,7 +2,7 @@
 
 import oldtv { Filter, Rgb, Television }
 import random
-import ./helpers { random_frame }
+import ./helpers { random_frame, with_noise }
 
 // A line that the model scanned: where it starts, and where its burst has a crest, if it has one.
 data Line { start: Int, row: Int, crest: Int? }
@@ -106,12 +106,9 @@ test "static" (seed: u64, filter: Filter) {
 
 test "a signal that's noisy, torn and spliced" (seed: u64, filter: Filter) {
   set_time_limit(120s)
-  var rng = random.new(seed), samples = random_frame(seed).encode().repeat(2)
-  noise = rng.below(45)
-  for edit level in samples {
-    level = u8((level + rng.below(2 * noise + 1) - noise).clamp(0, 255))
-  }
-
+  var rng = random.new(seed)
+  levels = rng.below(45)
+  var samples = with_noise(random_frame(seed).encode().repeat(2), levels, edit rng)
   for _ in 0..rng.below(12) {
     size = rng.below(1 << rng.below(13))
     at = rng.below(samples.size - size)

@@ -2,7 +2,7 @@
 
 import oldtv { Filter, Frame, Palette, RowsOutsideFrame, Television }
 import ./helpers {
-  frame_of, is_gray_row, picture_of, random_frame, random_frame_with_palettes, rgb,
+  frame_of, is_gray_row, picture_on_both_paths, random_frame, random_frame_with_palettes, rgb,
 }
 
 const red = rgb(255, 0, 0)
@@ -18,7 +18,8 @@ test "a flat area is shown as its palette says" {
   palette = Palette.from_colors([red, blue, rgb(41, 173, 255), rgb(255, 255, 255)])
   shown = [rgb(255, 0, 2), rgb(0, 0, 254), rgb(42, 174, 254), rgb(255, 255, 255), rgb(0, 0, 0)]
   index = u8(each(0..5))
-  expect picture_of(filled(index, palette), each(Filter.all)).pixel(320, 120) == shown[index]
+  expect picture_on_both_paths(filled(index, palette), each(Filter.all)).pixel(320, 120)
+    == shown[index]
   expect palette.color_of(index) == shown[index]
 }
 
@@ -32,30 +33,30 @@ test "blue's samples, worked by hand" {
 test "stripes of a palette's own colors turn into false ones" {
   var frame = frame_of((x, _) => u8(x % 2))
   frame.set_palette(Palette.from_colors([rgb(154, 154, 154), rgb(102, 102, 102)]))
-  expect picture_of(frame).pixel(320, 120) == rgb(161, 96, 180)
+  expect picture_on_both_paths(frame).pixel(320, 120) == rgb(161, 96, 180)
   frame.rows[120].has_burst = false
-  expect picture_of(frame).pixel(320, 120) == rgb(128, 128, 128)
+  expect picture_on_both_paths(frame).pixel(320, 120) == rgb(128, 128, 128)
 
   frame.rows[120].has_burst = true
   frame.set_palette(Palette.from_colors([rgb(255, 255, 0), blue]))
-  expect picture_of(frame).pixel(320, 120) == rgb(202, 0, 255)
+  expect picture_on_both_paths(frame).pixel(320, 120) == rgb(202, 0, 255)
   frame.rows[120].is_flipped = true
-  expect picture_of(frame).pixel(320, 120) == rgb(52, 255, 0)
+  expect picture_on_both_paths(frame).pixel(320, 120) == rgb(52, 255, 0)
 }
 
 test "at a change of palette, a comb mixes in what the row above really sent" {
   var frame = Frame.new()
   frame.set_rows_palette(0, 119, Palette.from_colors([red]))
   frame.set_rows_palette(120, 239, Palette.from_colors([blue]))
-  notch = picture_of(frame)
+  notch = picture_on_both_paths(frame)
   expect notch.pixel(320, 119) == rgb(255, 0, 2) and notch.pixel(320, 120) == rgb(0, 0, 254)
 
-  comb = picture_of(frame, :comb)
+  comb = picture_on_both_paths(frame, :comb)
   expect comb.pixel(320, 120) == rgb(140, 13, 142) and comb.pixel(321, 120) == rgb(61, 0, 63)
   expect comb.pixel(320, 121) == rgb(0, 0, 254)
 
   frame.rows[120].has_burst = false
-  gray = picture_of(frame, :comb)
+  gray = picture_on_both_paths(frame, :comb)
   expect gray.pixel(320, 120) == rgb(34, 34, 34) and gray.pixel(320, 121) == rgb(0, 0, 254)
 }
 
@@ -63,8 +64,8 @@ test "a copied entry has exactly its original's signal" {
   var palette = Palette.built_in()
   palette.copy_entry(0, palette, 26)
   expect filled(0, palette).encode() == frame_of((_, _) => 26).encode()
-  expect picture_of(filled(0, palette)).pixel(320, 120) == rgb(170, 130, 255)
-  expect picture_of(Frame.new()) == Television.new().picture
+  expect picture_on_both_paths(filled(0, palette)).pixel(320, 120) == rgb(170, 130, 255)
+  expect picture_on_both_paths(Frame.new()) == Television.new().picture
 }
 
 test "a changed palette shows only once it's given, and then in the very next picture" {
@@ -124,15 +125,15 @@ test "rows can be scrolled under their palettes" {
   frame.set_rows_palette(120, 239, Palette.from_colors([red, blue]))
   before = frame
   frame.rows[..239].copy_from(before.rows[1..])
-  expect picture_of(frame).pixel(320, 119) == rgb(0, 0, 0)
-  expect picture_of(frame).pixel(320, 120) == rgb(0, 0, 254)
+  expect picture_on_both_paths(frame).pixel(320, 119) == rgb(0, 0, 0)
+  expect picture_on_both_paths(frame).pixel(320, 120) == rgb(0, 0, 254)
 }
 
 test "a palette on any one row is shown" {
   y = each(0, 100, 239)
   var frame = Frame.new()
   frame.set_rows_palette(y, y, Palette.from_colors([red]))
-  expect picture_of(frame).pixel(320, y) == rgb(255, 0, 2)
+  expect picture_on_both_paths(frame).pixel(320, y) == rgb(255, 0, 2)
 }
 
 test "whatever the palettes, only the pulses are low, and only a row with no burst is gray" (
@@ -140,7 +141,7 @@ test "whatever the palettes, only the pulses are low, and only a row with no bur
   filter: Filter,
 ) {
   frame = random_frame_with_palettes(seed)
-  picture = picture_of(frame, filter)
+  picture = picture_on_both_paths(frame, filter)
   for y, row in frame.rows { expect is_gray_row(picture, y) == not row.has_burst }
   expect frame.encode().count(level => level < 40) == 3 * 848 + 259 * 64
 }

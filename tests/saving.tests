@@ -2,7 +2,7 @@
 
 import bytes { Bytes }
 import oldtv { Frame, Palette }
-import ./helpers { black, frame_of, random_frame, random_frame_with_palettes, rgb, white }
+import ./helpers { bar, random_frame, random_frame_with_palettes, sky, sky_palette }
 
 data Save is Bytes { frame: Frame }
 
@@ -17,8 +17,6 @@ data LooseFrame is Bytes {
   border: Int?,
 }
 
-fn sky_palette() -> Palette { Palette.from_colors([rgb(41, 173, 255), rgb(255, 0, 0)]) }
-
 fn loose_palette() -> LoosePalette {
   bytes.try_decode<LoosePalette>(bytes.encode(sky_palette())) else panic("it has those fields")
 }
@@ -32,16 +30,13 @@ test "a frame reads back equal, with or without palettes and a border" (seed: u6
 
 // `watch` is proved to draw such a frame from the tables.
 test "a frame that was given no palette or border reads back with none" {
-  bar = frame_of((_, y) => if y == 120 { white } else { black })
   back =
-    bytes.try_decode<Save>(bytes.encode(Save { frame: bar }))?.frame else panic("it was refused")
-  expect back == bar and back.palettes.is_empty() and back.border is none
+    bytes.try_decode<Save>(bytes.encode(Save { frame: bar() }))?.frame else panic("it was refused")
+  expect back == bar() and back.palettes.is_empty() and back.border is none
 }
 
 test "bytes that are cut short, or go on too long, are refused" {
-  var frame = Frame { ..Frame.new(), border: 1 }
-  frame.set_palette(sky_palette())
-  (saved, alone) = (bytes.encode(Save { frame }), bytes.encode(sky_palette()))
+  (saved, alone) = (bytes.encode(Save { frame: sky(1) }), bytes.encode(sky_palette()))
   for size in [0, 1, saved.size / 2, saved.size - 1] {
     expect bytes.try_decode<Save>(saved[..size]) is none
   }

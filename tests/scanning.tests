@@ -1,7 +1,7 @@
 // How the set copes with signals that are cut up, damaged or missing.
 
 import oldtv { Television }
-import ./helpers { frame_of, is_gray_row, random_frame, shown, white }
+import ./helpers { frame_of, is_gray_row, picture_from_signal, random_frame, white }
 
 test "it makes no difference how a signal is cut up" (sizes: List<u16>, seed: u64) {
   samples = random_frame(seed).encode()[seed % 3..60 * 912]
@@ -34,7 +34,7 @@ test "a signal can come one sample at a time" {
   samples = frame.encode()[..25 * 912]
   var set = Television.new()
   for sample in samples { set.receive([sample]) }
-  expect set.picture == shown(samples)
+  expect set.picture == picture_from_signal(samples)
   for y in 0..5 {
     expect is_gray_row(set.picture, y) == not frame.rows[y].has_burst
   }
@@ -55,7 +55,7 @@ test "when the signal stops, the set scans a black picture at its own pace" {
 
 test "without its pulses, an upright bar leans and loses its color" {
   frame = frame_of((x, _) => if 250 <= x < 270 { 0x1c } else { 0 })
-  picture = shown(frame.encode().map(level => if level == 0 { 80 } else { level }))
+  picture = picture_from_signal(frame.encode().map(level => if level == 0 { 80 } else { level }))
   for y in 0..80 {
     // The set scans 14 more lines before it starts a frame, and each line is four samples too long.
     left = 500 - 4 * (14 + 19 + y)
@@ -73,7 +73,7 @@ test "the set locks on again after a break in the signal" {
   expect not set.is_locked()
 
   for _ in 0..5 { set.receive(samples) }
-  expect set.is_locked() and set.picture == shown(samples)
+  expect set.is_locked() and set.picture == picture_from_signal(samples)
 }
 
 // At each of these, an ordinary pulse comes just where a long one would still be low.
@@ -89,7 +89,8 @@ test "after a jump, a set can be locked while its picture is out of place" {
   set.receive(samples[..100 * 912])
   set.receive(samples[..50 * 912])
   expect set.is_locked()
-    and set.picture.rgba[120 * 2560..121 * 2560] == shown(samples).rgba[20 * 2560..21 * 2560]
+    and set.picture.rgba[120 * 2560..121 * 2560]
+      == picture_from_signal(samples).rgba[20 * 2560..21 * 2560]
 }
 
 // The worst noise looks like a burst itself.
@@ -102,5 +103,5 @@ test "a row with no burst stays gray under any noise of 15 levels, but not of 16
     samples[19 * 912 + at] = u8(80 + noise * [1, 0, -1, 0][at % 4])
   }
 
-  expect is_gray_row(shown(samples), 0) == (noise == 15)
+  expect is_gray_row(picture_from_signal(samples), 0) == (noise == 15)
 }

@@ -1,23 +1,21 @@
 // The table-driven path against filtering sample by sample.
 
-import oldtv { Filter, Frame, Picture, Television }
+import oldtv { Filter, Frame, Television }
 import random
-import ./helpers { black, frame_of, random_frame, random_frame_with_palettes, shown, white }
-
-fn watched(frame: Frame, filter: Filter) -> Picture {
-  var set = Television.new(filter)
-  set.watch(frame)
-  set.picture
+import ./helpers {
+  black, frame_of, picture_on_both_paths, random_frame, random_frame_with_palettes, white,
 }
+
+fn expect_paths_to_agree(frame: Frame, filter: Filter) { _ = picture_on_both_paths(frame, filter) }
 
 test "a frame with every kind of row, under a comb" {
   frame = random_frame(0)
-  expect watched(frame, :comb) == shown(frame.encode(), :comb)
+  expect_paths_to_agree(frame, :comb)
 }
 
 test "random frames" (seed: u64, filter: Filter) {
   frame = random_frame(seed)
-  expect watched(frame, filter) == shown(frame.encode(), filter)
+  expect_paths_to_agree(frame, filter)
 }
 
 test "the harshest colors, which go far past black and white" (seed: u64, filter: Filter) {
@@ -29,7 +27,7 @@ test "the harshest colors, which go far past black and white" (seed: u64, filter
     }
   }
 
-  expect watched(frame, filter) == shown(frame.encode(), filter)
+  expect_paths_to_agree(frame, filter)
 }
 
 // This reaches every entry of every table, with the dots too far apart to meet. They're on gray, so
@@ -47,7 +45,7 @@ test "every index alone, at each place in a group, under every kind of row" {
     frame.rows[dot / 16 * 3 + 1].pixels[dot % 16 * 20 + dot / 256] = u8(dot % 256)
   }
 
-  expect watched(frame, filter) == shown(frame.encode(), filter)
+  expect_paths_to_agree(frame, filter)
 }
 
 // The tables' path copies a stretch that repeats, so these have stretches that nearly do.
@@ -60,7 +58,7 @@ test "a dot at each place on a dither, with and without one above it" {
 
   for y in 0..240 { frame.rows[y].has_burst = has_burst }
   frame.alternate_wave()
-  expect watched(frame, filter) == shown(frame.encode(), filter)
+  expect_paths_to_agree(frame, filter)
 }
 
 test "rows of one tile, with a few pixels changed" (seed: u64, filter: Filter) {
@@ -72,7 +70,7 @@ test "rows of one tile, with a few pixels changed" (seed: u64, filter: Filter) {
     for _ in 0..rng.below(4) { pixels[rng.below(320)] = u8(rng.below(256)) }
   }
 
-  expect watched(frame, filter) == shown(frame.encode(), filter)
+  expect_paths_to_agree(frame, filter)
 }
 
 type Step =
