@@ -1,33 +1,10 @@
-import random
-import ./console { Frame, Row }
-import ./tests/helpers { with_noise }
-
-// Scans as many lines as the samples allow.
-fn Beam.scan_all(edit self, samples: [u8]) -> List<Scan> {
-  var scans = List<Scan>(), at = 0
-  while samples.size - at >= lookahead {
-    scan = @scan(samples[at..])
-    scans.push(scan)
-    at += scan.size
-  }
-
-  scans
-}
-
-fn stripes() -> List<u8> {
-  indexes = List.filled_by(320 * 240, i => if i % 2 == 0 { u8(0x0f) } else { 0x00 })
-  (Frame.from_indexes(indexes) catch _ { panic("the size is right") }).encode()
-}
-
-fn first_scan(line: [u8]) -> Scan {
-  var beam = Beam.new()
-  beam.scan(concat([line, console.blank_line]))
-}
+import ./console { Row }
+import ./tests/beam_helpers { first_scan, scan_all, stripes }
 
 test "a new beam is in step with a new console" {
   var beam = Beam.new()
   expect not beam.is_locked()
-  scans = beam.scan_all(stripes().repeat(2))
+  scans = scan_all(edit beam, stripes().repeat(2))
   expect beam.is_locked() and scans.size == 2 * 262 - 1
   for number, scan in scans {
     row = RowNumber.of(number % 262 - 19)
@@ -37,7 +14,7 @@ test "a new beam is in step with a new console" {
 
 test "with no pulses, the beam scans 276 lines of 916 samples" {
   var beam = Beam.new()
-  scans = beam.scan_all(List.filled(600 * 916, each(u8(0), 80, 255)))
+  scans = scan_all(edit beam, List.filled(600 * 916, each(u8(0), 80, 255)))
   expect not beam.is_locked() and scans.all(scan => scan.size == 916 and scan.burst is none)
   first = scans.find_where(scan => scan.row == 0) else panic("no picture was scanned")
   for row in 0..240 {
@@ -49,7 +26,7 @@ type Offset = Int where 0 <= it < signal.samples_per_frame
 
 test "the beam locks within 22 frames, wherever it joins the signal" (skipped: Offset) {
   var beam = Beam.new()
-  scans = beam.scan_all(stripes().repeat(23)[skipped..])
+  scans = scan_all(edit beam, stripes().repeat(23)[skipped..])
   expect beam.is_locked() and beam.lines_scanned == 261
   for row in 0..240 {
     expect scans[scans.size - 242 + row] == Scan { size: 912, row, burst: 0 }
@@ -60,31 +37,11 @@ test "after a few missing pulses, the beam catches the next one" {
   missing = each(1, 10)
   var samples = stripes(), beam = Beam.new()
   for line in 50..50 + missing { samples[line * 912..line * 912 + 64].fill(80) }
-  scans = beam.scan_all(samples)
+  scans = scan_all(edit beam, samples)
   expect scans[49..49 + missing].all(scan => scan.size == 916)
   expect scans[50..50 + missing].all(scan => scan.burst is none)
   expect scans[49 + missing].size == 912 - 4 * missing
   expect scans[50 + missing] == Scan { size: 912, row: 31 + missing, burst: 0 }
-}
-
-test "noise that stays clear of the threshold doesn't move the beam" (seed: u64) {
-  var rng = random.new(seed), beam = Beam.new()
-  noisy = with_noise(Frame.new().encode(), 39, edit rng)
-  scans = beam.scan_all(noisy)
-  expect beam.is_locked() and scans.all(scan => scan.size == 912) and scans[19].row == 0
-}
-
-test "the beam locks through such noise too, wherever it joins the signal" (seed: u64) {
-  set_time_limit(120s)
-  var rng = random.new(seed), beam = Beam.new()
-  noisy = with_noise(stripes(), 39, edit rng)
-  scans = beam.scan_all(noisy.repeat(23)[rng.below(signal.samples_per_frame)..])
-  expect beam.is_locked() and beam.lines_scanned == 261
-  for row in 0..240 {
-    // This noise is larger than a burst, and now and then it spoils one.
-    burst = first_scan(noisy[(19 + row) * 912..(20 + row) * 912]).burst
-    expect scans[scans.size - 242 + row] == Scan { size: 912, row, burst }
-  }
 }
 
 test "a burst gives the wave's phase" {

@@ -1,13 +1,11 @@
-// Frames that have a border.
+// How a border is sent, and what it changes in the picture.
 
 import oldtv { Filter, Frame, Palette, Television }
-import random
 import ./helpers {
-  frame_of, is_gray_row, line_of, picture_from_signal, picture_on_both_paths, random_frame,
-  random_frame_with_palettes, rgb, sky, white, with_noise,
+  frame_of, is_gray_row, line_of, picture_from_signal, picture_on_both_paths, pure_red,
+  random_frame, random_frame_with_palettes, rgb, sky,
 }
 
-const red = rgb(255, 0, 0)
 const shown_sky = rgb(42, 174, 254)
 
 test "the sky has fringes, until it has a border of its own color" {
@@ -47,7 +45,7 @@ test "a red border tints the sky's sides, and a black one is the same as none" {
 test "a water line carries on into the border" {
   var frame = Frame.new()
   frame.border = 0
-  frame.set_rows_palette(0, 119, Palette.from_colors([red]))
+  frame.set_rows_palette(0, 119, Palette.from_colors([pure_red]))
   frame.set_rows_palette(120, 239, Palette.from_colors([rgb(0, 0, 255)]))
   expect frame.border == 0
 
@@ -73,15 +71,6 @@ test "a border comes and goes in the very next picture, and the set stays locked
   expect set.frames_scanned == 3
 }
 
-test "the border shows when the picture leans" {
-  var frame = Frame.new(), set = Television.new()
-  has_border = each(true, false)
-  if has_border { frame.border = white }
-  set.receive(frame.encode().map(level => if level == 0 { 80 } else { level }))
-  expect not set.is_locked() and set.picture.pixel(320, 0) == rgb(0, 0, 0)
-  expect set.picture.pixel(540, 0) == if has_border { rgb(255, 255, 255) } else { rgb(0, 0, 0) }
-}
-
 test "a frame has no border until it's set, and then keeps it" {
   var frame = match each(0..3) {
     0 => Frame.new()
@@ -91,7 +80,7 @@ test "a frame has no border until it's set, and then keeps it" {
 
   expect frame.border is none
   frame.border = 9
-  frame.set_rows_palette(5, 6, Palette.from_colors([red]))
+  frame.set_rows_palette(5, 6, Palette.from_colors([pure_red]))
   frame.set_palette(Palette.built_in())
   frame.alternate_wave()
   expect frame.border == 9
@@ -123,35 +112,6 @@ test "the border is sent as a pixel of its index is, and the rest as it was" (
   expect samples == expected
 }
 
-test "on a row with no burst, a gray border fills the burst's place too" {
-  var frame = Frame { ..Frame.new(), border: white }
-  frame.rows[0].has_burst = false
-  expect line_of(frame.encode(), 19)[64..200].all(level => level == 208)
-}
-
-test "a colored border isn't taken for a burst" {
-  var frame = sky(1)
-  frame.rows[120].has_burst = false
-  expect is_gray_row(picture_on_both_paths(frame, each(Filter.all)), 120)
-  expect line_of(frame.encode(), 19 + 120)[72..144]
-    == [u8(101), 190, 141, 52] + [u8(121)].repeat(64) + [u8(101), 190, 141, 52]
-}
-
-// This border's wave is one level high, which with that noise would be just enough for a burst.
-test "the faintest border doesn't help noise of 15 levels to fake a burst" {
-  var frame = Frame { ..Frame.new(), border: 1 }
-  frame.set_palette(Palette.from_colors([red, rgb(100, 100, 104)]))
-  frame.rows[0].has_burst = false
-  var samples = frame.encode()
-  expect line_of(samples, 19)[64..68] == [131, 130, 129, 130]
-
-  for at in 19 * 912 + 76..19 * 912 + 140 {
-    samples[at] = u8(samples[at] + 15 * [1, 0, -1, 0][at % 4])
-  }
-
-  expect is_gray_row(picture_from_signal(samples), 0)
-}
-
 test "a border changes only six pixels at each side, and leaves gray rows gray" (
   seed: u64,
   border: u8,
@@ -179,69 +139,4 @@ test "a row's line is black for its last four samples, whatever the row is like"
   }
 
   expect picture_from_signal(samples).pixel(639, 120) == rgb(139, 150, 147)
-}
-
-// Red's wave falls to 52, which is only 12 levels above the threshold.
-test "a dip just before a pulse doesn't move the row" {
-  (depth, size) = each<(u8, Int)>((12, 1), (13, 1), (39, 40))
-  var frame = sky(1)
-  frame.rows[100].pixels[160] = 1
-  var samples = frame.encode()
-  for at in 119 * 912 - size..119 * 912 { samples[at] -= depth }
-  expect picture_from_signal(samples) == picture_from_signal(frame.encode())
-}
-
-// If the line started a sample early, one of the border's samples would be in the burst's place.
-test "noise of 14 levels doesn't color a row with no burst beside a red border" {
-  var frame = sky(1)
-  frame.rows[100].has_burst = false
-  var samples = frame.encode()
-  samples[119 * 912 - 1] -= 14
-  for at in 119 * 912 + 75..119 * 912 + 139 by 4 {
-    samples[at] -= 14
-    samples[at + 2] += 14
-  }
-
-  expect picture_from_signal(samples).pixel(320, 100) == rgb(142, 142, 142)
-}
-
-test "lost samples can bring a border into the burst's place, and color a gray row" {
-  var frame = sky(1)
-  frame.rows[100].has_burst = false
-  var samples = frame.encode()
-  samples.remove_range(119 * 912 + 64, 119 * 912 + 80)
-  expect picture_from_signal(samples).pixel(320, 100) == rgb(72, 224, 0)
-}
-
-// The burst and the samples that the filters see are left clean, so only a move could show.
-test "noise of 39 levels moves no row, whatever the palettes and the border" (
-  seed: u64,
-  border: u8,
-) {
-  var rng = random.new(seed), set = Television.new()
-  clean = Frame { ..random_frame_with_palettes(seed), border }.encode()
-  var noisy = copy clean
-  for start in 0..clean.size by 912 {
-    for (from, to) in [(0, 76), (140, 194), (846, 912)] {
-      for edit level in noisy[start + from..start + to] {
-        level = u8((level + 39 * (rng.below(3) - 1)).clamp(0, 255))
-      }
-    }
-  }
-
-  expected = picture_from_signal(clean)
-  for _ in 0..2 {
-    set.receive(noisy)
-    expect set.is_locked() and set.picture == expected
-  }
-}
-
-test "the set locks on through noise with any border, wherever it joins" (seed: u64, border: u8) {
-  set_time_limit(120s)
-  var rng = random.new(seed), set = Television.new()
-  clean = Frame { ..random_frame_with_palettes(seed), border }.encode()
-  noisy = with_noise(clean, 15, edit rng)
-  set.receive(noisy[rng.below(noisy.size)..])
-  for _ in 0..21 { set.receive(noisy) }
-  expect set.is_locked() and set.picture == picture_from_signal(noisy)
 }

@@ -5,6 +5,8 @@ import random
 
 pub const black: u8 = 0x00
 pub const white: u8 = 0x0f
+pub const pure_red = rgb(255, 0, 0)
+pub const pure_blue = rgb(0, 0, 255)
 
 pub fn frame_of(index_at: fn(Int, Int) -> u8) -> Frame {
   var frame = Frame.new()
@@ -46,8 +48,14 @@ pub fn random_frame_with_palettes(seed: u64) -> Frame {
   frame
 }
 
+pub fn filled(index: u8, palette: Palette) -> Frame {
+  var frame = frame_of((_, _) => index)
+  frame.set_palette(palette)
+  frame
+}
+
 // Index 0 is the sky's blue, 1 is red, and the rest are black.
-pub fn sky_palette() -> Palette { Palette.from_colors([rgb(41, 173, 255), rgb(255, 0, 0)]) }
+pub fn sky_palette() -> Palette { Palette.from_colors([rgb(41, 173, 255), pure_red]) }
 
 // Every pixel has index 0 of the sky's palette.
 pub fn sky(border: u8?) -> Frame {

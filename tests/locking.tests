@@ -1,7 +1,7 @@
-// When the set says that it's locked.
+// When the set is locked, and how it locks on again. noise.tests has how it does through noise.
 
 import oldtv { Frame, Television }
-import ./helpers { bar, rgb }
+import ./helpers { bar, picture_from_signal, random_frame, rgb }
 
 // Returns where the bar's white row is shown.
 fn bar_row(set: Television) -> Int? {
@@ -109,4 +109,38 @@ test "a short silence at level 0 passes for a long pulse, but only until the nex
   expect set.is_locked()
   set.receive(samples[101 * 912..102 * 912])
   expect not set.is_locked()
+}
+
+// At each of these, an ordinary pulse comes just where a long one would still be low.
+test "a new set that's tuned in to the middle of a frame isn't locked before the next one" {
+  var set = Television.new()
+  set.receive(random_frame(3).encode()[100 * 912 + each(752, 780, 800)..])
+  expect not set.is_locked()
+}
+
+test "after a jump, a set can be locked while its picture is out of place" {
+  samples = random_frame(3).encode()
+  var set = Television.new()
+  set.receive(samples[..100 * 912])
+  set.receive(samples[..50 * 912])
+  expect set.is_locked()
+    and set.picture.rgba[120 * 2560..121 * 2560]
+      == picture_from_signal(samples).rgba[20 * 2560..21 * 2560]
+}
+
+test "the set locks on again after a break in the signal" {
+  samples = random_frame(3).encode()
+  var set = Television.new()
+  set.receive(samples[..100_000])
+  set.receive(List.filled(180_001, u8(80)))
+  expect not set.is_locked()
+
+  for _ in 0..5 { set.receive(samples) }
+  expect set.is_locked() and set.picture == picture_from_signal(samples)
+}
+
+test "a signal that's a few samples late gives the same picture" {
+  samples = random_frame(1).encode()
+  late = concat([samples[..9000], samples[9000 - each(1..=4)..]])
+  expect picture_from_signal(late) == picture_from_signal(samples)
 }

@@ -1,8 +1,9 @@
-// What the viewer sees.
+// What the viewer sees of flat areas, stripes and dithers, under each filter.
 
-import oldtv { Filter, Rgb }
+import oldtv { Filter, Frame, Palette, Rgb }
 import ./helpers {
-  black, flat_color, frame_of, is_gray, is_gray_row, picture_from_signal, random_frame, white,
+  black, filled, flat_color, frame_of, is_gray, is_gray_row, picture_from_signal,
+  picture_on_both_paths, pure_blue, pure_red, rgb, white,
 }
 
 test "some of the palette's colors" {
@@ -24,6 +25,15 @@ test "every flat area keeps its palette color" {
   }
 }
 
+test "a flat area is shown as its palette says" {
+  palette = Palette.from_colors([pure_red, pure_blue, rgb(41, 173, 255), rgb(255, 255, 255)])
+  shown = [rgb(255, 0, 2), rgb(0, 0, 254), rgb(42, 174, 254), rgb(255, 255, 255), rgb(0, 0, 0)]
+  index = u8(each(0..5))
+  expect picture_on_both_paths(filled(index, palette), each(Filter.all)).pixel(320, 120)
+    == shown[index]
+  expect palette.color_of(index) == shown[index]
+}
+
 test "gray stripes turn into a false color, and into its opposite if they move by a pixel" {
   frame = frame_of((x, y) => if (x + y / 120) % 2 == 0 { 0x09 } else { 0x06 })
   picture = picture_from_signal(frame.encode(), each(Filter.all))
@@ -31,6 +41,20 @@ test "gray stripes turn into a false color, and into its opposite if they move b
   // The grays are 77 and 51, which is a mean of 64 and a swing of 13 in both u and v.
   expect flat_color(picture, 60) == Rgb { red: 161, green: 96, blue: 180 }
   expect flat_color(picture, 180) == Rgb { red: 96, green: 161, blue: 76 }
+}
+
+test "stripes of a palette's own colors turn into false ones" {
+  var frame = frame_of((x, _) => u8(x % 2))
+  frame.set_palette(Palette.from_colors([rgb(154, 154, 154), rgb(102, 102, 102)]))
+  expect picture_on_both_paths(frame).pixel(320, 120) == rgb(161, 96, 180)
+  frame.rows[120].has_burst = false
+  expect picture_on_both_paths(frame).pixel(320, 120) == rgb(128, 128, 128)
+
+  frame.rows[120].has_burst = true
+  frame.set_palette(Palette.from_colors([rgb(255, 255, 0), pure_blue]))
+  expect picture_on_both_paths(frame).pixel(320, 120) == rgb(202, 0, 255)
+  frame.rows[120].is_flipped = true
+  expect picture_on_both_paths(frame).pixel(320, 120) == rgb(52, 255, 0)
 }
 
 test "dithering melts: any two colors that take turns become one flat color" (
@@ -51,25 +75,6 @@ test "with an alternating wave, a checkerboard's rows all melt into the same col
   frame.alternate_wave()
   picture = picture_from_signal(frame.encode(), filter)
   for y in 0..240 { expect flat_color(picture, y) == picture.pixel(320, 120) }
-}
-
-test "a row with no burst is gray, and the others aren't" (seed: u64, filter: Filter) {
-  frame = random_frame(seed)
-  picture = picture_from_signal(frame.encode(), filter)
-  for y, row in frame.rows { expect is_gray_row(picture, y) == not row.has_burst }
-}
-
-test "a color without its burst keeps its brightness" {
-  var frame = frame_of((_, y) => u8(y))
-  for y in 0..240 { frame.rows[y].has_burst = false }
-  picture = picture_from_signal(frame.encode())
-  for y in 0..240 { expect flat_color(picture, y) == oldtv.color_of(u8(y % 16)) }
-}
-
-test "a signal that's a few samples late gives the same picture" {
-  samples = random_frame(1).encode()
-  late = concat([samples[..9000], samples[9000 - each(1..=4)..]])
-  expect picture_from_signal(late) == picture_from_signal(samples)
 }
 
 test "with an alternating wave, a comb keeps stripes sharp and gray, and a notch can't" {
@@ -98,4 +103,20 @@ test "a comb takes no color from a gray row, or from the last frame" {
   picture = picture_from_signal(frame.encode().repeat(2), :comb)
   expect flat_color(picture, 0) == oldtv.color_of(0x18)
   expect flat_color(picture, 10) == oldtv.color_of(0x18)
+}
+
+test "at a change of palette, a comb mixes in what the row above really sent" {
+  var frame = Frame.new()
+  frame.set_rows_palette(0, 119, Palette.from_colors([pure_red]))
+  frame.set_rows_palette(120, 239, Palette.from_colors([pure_blue]))
+  notch = picture_on_both_paths(frame)
+  expect notch.pixel(320, 119) == rgb(255, 0, 2) and notch.pixel(320, 120) == rgb(0, 0, 254)
+
+  comb = picture_on_both_paths(frame, :comb)
+  expect comb.pixel(320, 120) == rgb(140, 13, 142) and comb.pixel(321, 120) == rgb(61, 0, 63)
+  expect comb.pixel(320, 121) == rgb(0, 0, 254)
+
+  frame.rows[120].has_burst = false
+  gray = picture_on_both_paths(frame, :comb)
+  expect gray.pixel(320, 120) == rgb(34, 34, 34) and gray.pixel(320, 121) == rgb(0, 0, 254)
 }

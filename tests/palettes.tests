@@ -1,63 +1,16 @@
-// Frames that bring their own palettes.
+// Giving a frame's rows their palettes, and when those show.
 
 import oldtv { Filter, Frame, Palette, RowsOutsideFrame, Television }
 import ./helpers {
-  frame_of, is_gray_row, picture_on_both_paths, random_frame, random_frame_with_palettes, rgb,
-}
-
-const red = rgb(255, 0, 0)
-const blue = rgb(0, 0, 255)
-
-fn filled(index: u8, palette: Palette) -> Frame {
-  var frame = frame_of((_, _) => index)
-  frame.set_palette(palette)
-  frame
-}
-
-test "a flat area is shown as its palette says" {
-  palette = Palette.from_colors([red, blue, rgb(41, 173, 255), rgb(255, 255, 255)])
-  shown = [rgb(255, 0, 2), rgb(0, 0, 254), rgb(42, 174, 254), rgb(255, 255, 255), rgb(0, 0, 0)]
-  index = u8(each(0..5))
-  expect picture_on_both_paths(filled(index, palette), each(Filter.all)).pixel(320, 120)
-    == shown[index]
-  expect palette.color_of(index) == shown[index]
+  filled, frame_of, is_gray_row, picture_on_both_paths, pure_blue, pure_red, random_frame,
+  random_frame_with_palettes, rgb,
 }
 
 test "blue's samples, worked by hand" {
-  samples = filled(1, Palette.from_colors([red, blue])).encode()
+  samples = filled(1, Palette.from_colors([pure_red, pure_blue])).encode()
   for line in 19..259 {
     expect samples[line * 912 + 200..][..4] == [152, 83, 42, 111]
   }
-}
-
-test "stripes of a palette's own colors turn into false ones" {
-  var frame = frame_of((x, _) => u8(x % 2))
-  frame.set_palette(Palette.from_colors([rgb(154, 154, 154), rgb(102, 102, 102)]))
-  expect picture_on_both_paths(frame).pixel(320, 120) == rgb(161, 96, 180)
-  frame.rows[120].has_burst = false
-  expect picture_on_both_paths(frame).pixel(320, 120) == rgb(128, 128, 128)
-
-  frame.rows[120].has_burst = true
-  frame.set_palette(Palette.from_colors([rgb(255, 255, 0), blue]))
-  expect picture_on_both_paths(frame).pixel(320, 120) == rgb(202, 0, 255)
-  frame.rows[120].is_flipped = true
-  expect picture_on_both_paths(frame).pixel(320, 120) == rgb(52, 255, 0)
-}
-
-test "at a change of palette, a comb mixes in what the row above really sent" {
-  var frame = Frame.new()
-  frame.set_rows_palette(0, 119, Palette.from_colors([red]))
-  frame.set_rows_palette(120, 239, Palette.from_colors([blue]))
-  notch = picture_on_both_paths(frame)
-  expect notch.pixel(320, 119) == rgb(255, 0, 2) and notch.pixel(320, 120) == rgb(0, 0, 254)
-
-  comb = picture_on_both_paths(frame, :comb)
-  expect comb.pixel(320, 120) == rgb(140, 13, 142) and comb.pixel(321, 120) == rgb(61, 0, 63)
-  expect comb.pixel(320, 121) == rgb(0, 0, 254)
-
-  frame.rows[120].has_burst = false
-  gray = picture_on_both_paths(frame, :comb)
-  expect gray.pixel(320, 120) == rgb(34, 34, 34) and gray.pixel(320, 121) == rgb(0, 0, 254)
 }
 
 test "a copied entry has exactly its original's signal" {
@@ -69,9 +22,9 @@ test "a copied entry has exactly its original's signal" {
 }
 
 test "a changed palette shows only once it's given, and then in the very next picture" {
-  var palette = Palette.from_colors([red])
+  var palette = Palette.from_colors([pure_red])
   before = filled(0, palette)
-  palette.set(0, blue)
+  palette.set(0, pure_blue)
   var after = before
   after.set_palette(palette)
 
@@ -91,7 +44,7 @@ test "a changed palette shows only once it's given, and then in the very next pi
 
 test "only the rows in the range get the palette, and nothing else changes" {
   (first, last) = each((0, 0), (0, 239), (239, 239), (30, 31), (31, 30), (200, 100))
-  (before, palette) = (random_frame_with_palettes(1), Palette.from_colors([red]))
+  (before, palette) = (random_frame_with_palettes(1), Palette.from_colors([pure_red]))
   var frame = copy before
   frame.set_rows_palette(first, last, palette)
   expect frame.rows == before.rows
@@ -103,9 +56,9 @@ test "only the rows in the range get the palette, and nothing else changes" {
 test "a range that leaves the frame is refused, and changes nothing" {
   (first, last) = each((230, 240), (-1, 5), (240, 239), (0, -1), (0, Int.max_value()))
   var frame = random_frame(1)
-  expect frame.set_rows_palette(first, last, Palette.from_colors([red])) fails RowsOutsideFrame {
-    ..,
-  }
+  expect frame.set_rows_palette(first, last, Palette.from_colors([
+    pure_red,
+  ])) fails RowsOutsideFrame { .. }
 
   expect frame == random_frame(1) and frame.encode() == random_frame(1).encode()
 }
@@ -113,7 +66,7 @@ test "a range that leaves the frame is refused, and changes nothing" {
 test "rows have the built-in palette until they're given another" {
   var frame = random_frame(1)
   for y in 0..240 { expect frame.palette_of(y) == Palette.built_in() }
-  frame.set_rows_palette(100, 239, Palette.from_colors([red]))
+  frame.set_rows_palette(100, 239, Palette.from_colors([pure_red]))
   for y in 0..100 { expect frame.palette_of(y) == Palette.built_in() }
 
   frame.set_rows_palette(100, 239, Palette.built_in())
@@ -122,7 +75,7 @@ test "rows have the built-in palette until they're given another" {
 
 test "rows can be scrolled under their palettes" {
   var frame = frame_of((_, y) => u8(y % 2))
-  frame.set_rows_palette(120, 239, Palette.from_colors([red, blue]))
+  frame.set_rows_palette(120, 239, Palette.from_colors([pure_red, pure_blue]))
   before = frame
   frame.rows[..239].copy_from(before.rows[1..])
   expect picture_on_both_paths(frame).pixel(320, 119) == rgb(0, 0, 0)
@@ -132,7 +85,7 @@ test "rows can be scrolled under their palettes" {
 test "a palette on any one row is shown" {
   y = each(0, 100, 239)
   var frame = Frame.new()
-  frame.set_rows_palette(y, y, Palette.from_colors([red]))
+  frame.set_rows_palette(y, y, Palette.from_colors([pure_red]))
   expect picture_on_both_paths(frame).pixel(320, y) == rgb(255, 0, 2)
 }
 
