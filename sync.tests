@@ -24,9 +24,9 @@ test "with no pulses, the beam scans 276 lines of 916 samples" {
 
 type Offset = Int where 0 <= it < signal.samples_per_frame
 
-test "the beam locks within 22 frames, wherever it joins the signal" (skipped: Offset) {
+test "the beam locks by the 21st whole frame, wherever it joins the signal" (skipped: Offset) {
   var beam = Beam.new()
-  scans = scan_all(edit beam, stripes().repeat(23)[skipped..])
+  scans = scan_all(edit beam, stripes().repeat(1 + 21)[skipped..])
   expect beam.is_locked() and beam.lines_scanned == 261
   for row in 0..240 {
     expect scans[scans.size - 242 + row] == Scan { size: 912, row, burst: 0 }

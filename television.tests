@@ -10,7 +10,7 @@ test "a set stays on the table-driven path, and gets back to it after a break" {
 
   set.receive(frame.encode()[..each(1, 912, 5000, 200_000)])
   expect not set.is_in_step()
-  for _ in 0..22 { set.watch(frame) }
+  for _ in 0..21 { set.watch(frame) }
   expect set.is_in_step()
 }
 

@@ -56,7 +56,7 @@ test "the beam locks through noise of 39 levels, wherever it joins the signal" (
   set_time_limit(120s)
   var rng = random.new(seed), beam = Beam.new()
   noisy = with_noise(stripes(), 39, edit rng)
-  scans = scan_all(edit beam, noisy.repeat(23)[rng.below(signal.samples_per_frame)..])
+  scans = scan_all(edit beam, noisy.repeat(1 + 21)[rng.below(signal.samples_per_frame)..])
   expect beam.is_locked() and beam.lines_scanned == 261
   for row in 0..240 {
     // This noise is larger than a burst, and now and then it spoils one.
