@@ -56,3 +56,12 @@ test "the wrong number of indexes is refused" {
 test "any row gets the plain version's line" (row: Row) {
   expect picture_line(row) == plain_picture_line(row)
 }
+
+test "the errors say what was wrong" {
+  too_few = "{Frame.from_indexes([1, 2, 3, 4, 5]).rows.size}" catch e { "{e}" }
+  expect too_few == "a frame needs 320 x 240 palette indexes, but got 5"
+
+  var frame = Frame.new(), too_low = ""
+  frame.set_rows_palette(230, 240, Palette.built_in()) catch e { too_low = "{e}" }
+  expect too_low == "a frame has rows 0 to 239, but got 230 to 240"
+}

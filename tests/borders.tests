@@ -3,7 +3,7 @@
 import oldtv { Filter, Frame, Palette, Television }
 import ./helpers {
   frame_of, is_gray_row, line_of, picture_from_signal, picture_on_both_paths, pure_red,
-  random_frame, random_frame_with_palettes, rgb, sky,
+  random_frame, random_frame_with_palettes, rgb, sky, white,
 }
 
 const shown_sky = rgb(42, 174, 254)
@@ -52,6 +52,19 @@ test "a water line carries on into the border" {
   (notch, comb) = (picture_on_both_paths(frame), picture_on_both_paths(frame, :comb))
   expect notch.pixel(0, 119) == rgb(255, 0, 2) and notch.pixel(0, 120) == rgb(0, 0, 254)
   expect comb.pixel(0, 120) == rgb(140, 13, 142) and comb.pixel(0, 121) == rgb(0, 0, 254)
+}
+
+test "a comb mixes a border's color into flipped rows, but not into a gray one or out of it" {
+  var frame = Frame { ..frame_of((_, _) => white), border: 24 }, set = Television.new(:comb)
+  frame.alternate_wave(0)
+  frame.rows[100].has_burst = false
+  set.watch(frame)
+  expect [99, 100, 101, 102].map(y => set.picture.pixel(0, y))
+    == [rgb(241, 226, 255), rgb(204, 204, 204), rgb(215, 237, 255), rgb(211, 196, 255)]
+
+  frame.border = none
+  set.watch(frame)
+  expect set.picture.pixel(0, 102) == rgb(192, 192, 192)
 }
 
 test "a border comes and goes in the very next picture, and the set stays locked" {

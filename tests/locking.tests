@@ -128,6 +128,15 @@ test "after a jump, a set can be locked while its picture is out of place" {
       == picture_from_signal(samples).rgba[20 * 2560..21 * 2560]
 }
 
+test "after a jump, a locked picture can be out of place for the console's whole next frame" {
+  var set = watching_the_bar()
+  set.receive(bar().encode()[..10 * 912])
+  set.watch(bar())
+  expect bar_row(set) == 130 and set.is_locked() and set.frames_scanned == 2
+  set.watch(bar())
+  expect bar_row(set) == 120 and set.is_locked() and set.frames_scanned == 3
+}
+
 test "the set locks on again after a break in the signal" {
   samples = random_frame(3).encode()
   var set = Television.new()

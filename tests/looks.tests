@@ -1,6 +1,6 @@
 // What the viewer sees of flat areas, stripes and dithers, under each filter.
 
-import oldtv { Filter, Frame, Palette, Rgb }
+import oldtv { Filter, Frame, Palette, Rgb, Television }
 import ./helpers {
   black, filled, flat_color, frame_of, is_gray, is_gray_row, picture_from_signal,
   picture_on_both_paths, pure_blue, pure_red, rgb, white,
@@ -55,6 +55,13 @@ test "stripes of a palette's own colors turn into false ones" {
   expect picture_on_both_paths(frame).pixel(320, 120) == rgb(202, 0, 255)
   frame.rows[120].is_flipped = true
   expect picture_on_both_paths(frame).pixel(320, 120) == rgb(52, 255, 0)
+}
+
+test "stripes of two grays that are one step apart have a color only if they're sent unalike" {
+  (other, expected) = each<(u8, Rgb)>((99, rgb(100, 100, 100)), (101, rgb(100, 102, 99)))
+  var frame = frame_of((x, _) => u8(x % 2))
+  frame.set_palette(Palette.from_colors([rgb(100, 100, 100), rgb(other, other, other)]))
+  expect picture_on_both_paths(frame).pixel(320, 120) == expected
 }
 
 test "dithering melts: any two colors that take turns become one flat color" (
@@ -119,4 +126,15 @@ test "at a change of palette, a comb mixes in what the row above really sent" {
   frame.rows[120].has_burst = false
   gray = picture_on_both_paths(frame, :comb)
   expect gray.pixel(320, 120) == rgb(34, 34, 34) and gray.pixel(320, 121) == rgb(0, 0, 254)
+}
+
+test "the set doesn't correct a signal that's offset or weak, and stays locked" {
+  clean = frame_of((_, _) => 88).encode()
+  offset = clean.map(level => level + 10)
+  weak = clean.map(level => if level == 0 { 0 } else { u8(80 + (Int(level) - 80) / 2) })
+  for (samples, expected) in [(offset, rgb(255, 100, 140)), (weak, rgb(118, 40, 60))] {
+    var set = Television.new()
+    set.receive(samples)
+    expect set.picture.pixel(320, 120) == expected and set.is_locked()
+  }
 }

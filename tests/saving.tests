@@ -1,7 +1,7 @@
 // Frames and palettes in the standard binary format.
 
 import bytes { Bytes }
-import oldtv { Frame, Palette }
+import oldtv { Frame, Palette, Row }
 import ./helpers { bar, random_frame, random_frame_with_palettes, sky, sky_palette }
 
 data Save is Bytes { frame: Frame }
@@ -21,6 +21,12 @@ fn loose_palette() -> LoosePalette {
   bytes.try_decode<LoosePalette>(bytes.encode(sky_palette())) else panic("it has those fields")
 }
 
+fn checksum(saved: [u8]) -> u32 {
+  var sum: u32 = 0
+  for byte in saved { sum = sum *% 31 +% u32(byte) }
+  sum
+}
+
 test "a frame reads back equal, with or without palettes and a border" (seed: u64, border: u8?) {
   plain = if each(true, false) { random_frame(seed) } else { random_frame_with_palettes(seed) }
   frame = Frame { ..plain, border }
@@ -33,6 +39,26 @@ test "a frame that was given no palette or border reads back with none" {
   back =
     bytes.try_decode<Save>(bytes.encode(Save { frame: bar() }))?.frame else panic("it was refused")
   expect back == bar() and back.palettes.is_empty() and back.border is none
+}
+
+test "palettes are saved once a row is given one, even if it's the built-in one" {
+  var frame = Frame.new()
+  frame.set_rows_palette(200, 100, sky_palette())
+  expect frame == Frame.new() and bytes.encode(frame).size == 78_018
+
+  frame.set_palette(Palette.built_in())
+  saved = bytes.encode(frame)
+  expect saved.size == 353_299
+  back = bytes.try_decode<Frame>(saved) else panic("it was refused")
+  expect back == frame and back != Frame.new() and back.encode() == Frame.new().encode()
+}
+
+test "a frame and a palette are saved as the bytes that they always were" {
+  var frame = sky(1)
+  frame.set_rows_palette(130, 239, Palette.built_in())
+  frame.rows[5] = Row { pixels: [7; 320], has_burst: false, is_flipped: true }
+  expect checksum(bytes.encode(frame)) == 505_593_289
+  expect checksum(bytes.encode(sky_palette())) == 950_234_863
 }
 
 test "bytes that are cut short, or go on too long, are refused" {
