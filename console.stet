@@ -3,6 +3,7 @@
 import bytes { Bytes }
 import cpu/simd512
 import ./art { Art, ArtError }
+import ./color { Color }
 import ./palette { Palette }
 import ./signal { Phase, samples_per_line }
 
@@ -326,7 +327,7 @@ fn line_in_palette(row: Row, colors: Palette) -> Line {
 }
 
 // Fills the parts of a row's line that have no pulse, burst or picture, up to the border's end.
-fn fill_blanks(edit line: [u8], row: Row, color: palette.Color) {
+fn fill_blanks(edit line: [u8], row: Row, color: Color) {
   require line.size == samples_per_line
 
   burst_end = signal.burst_start + signal.burst_size
@@ -341,7 +342,7 @@ fn fill_blanks(edit line: [u8], row: Row, color: palette.Color) {
   }
 }
 
-fn fill_with_color(edit samples: [u8], color: palette.Color, phase: Phase) {
+fn fill_with_color(edit samples: [u8], color: Color, phase: Phase) {
   for at in 0..samples.size { samples[at] = color.level((at + phase) % 4) }
 }
 

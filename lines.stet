@@ -7,7 +7,7 @@ import ./console
 import ./filters { ColorLine, Window }
 import ./model { Drawing }
 import ./picture
-import ./planes { Color, Luma, Planes, Strips, lanes, margin }
+import ./planes { ColorPart, Luma, Planes, Strips, lanes, margin }
 import ./signal { Phase }
 
 // Takes the line's color to be the mean of its own and its partner's. That's a comb filter if the
@@ -151,7 +151,7 @@ inline fn split(
   center: Center,
   at: Size,
   wave: planes.Sign,
-) -> (Luma, Color) {
+) -> (Luma, ColorPart) {
   require 2 <= at < planes.size - 2
 
   around = sums[at - 2] + sums[at + 2] - 2 * (sums[at - 1] + sums[at + 1])

@@ -5,6 +5,7 @@
 
 part proofs/looks, proofs/model
 
+import ./color { Color }
 import ./console { Frame, Row }
 import ./filters { ColorLine, Filter, Window }
 import ./palette { Palette }

@@ -3,6 +3,7 @@
 
 import bytes { Bytes }
 import math { tau }
+import ./color { Color, Swing, black, white_height }
 import ./picture { Rgb }
 import ./signal
 
@@ -10,27 +11,9 @@ import ./signal
 pub type Hue = Int where 0 <= it < 16
 pub type Brightness = Int where 0 <= it < 16
 
-const white = 128
-
 // How far the built-in colors swing.
 const min_swing = 10
 const max_swing = 40
-
-// A color in the signal's units: its height above black, and the two parts of its color wave.
-pub data Color { y: Height, u: Swing, v: Swing } where stays_clear(y, u) and stays_clear(y, v)
-
-type Height = u8 where it <= white
-
-// Pure red and cyan swing the furthest.
-type Swing = i8 where -69 <= it <= 69
-
-// A wave is never as low as a timing pulse, or too high for a byte.
-fn stays_clear(y: Height, swing: Swing) -> Bool {
-  middle = Int(signal.black_level) + y
-  middle - swing.abs() >= signal.pulse_threshold and middle + swing.abs() <= 255
-}
-
-const black = Color { y: 0, u: 0, v: 0 }
 
 // The built-in palette's colors.
 pub const colors: [Color; 256] = all_colors()
@@ -106,19 +89,10 @@ pub fn Palette.copy_entry(edit self, index: u8, source: Palette, source_index: u
 
 pub fn color_index(hue: Hue, brightness: Brightness) -> u8 { u8(hue * 16 + brightness) }
 
-// Returns the level that the console sends for a color, at one quarter of the color wave's cycle.
-pub fn Color.level(self, quarter: signal.Phase) -> u8 {
-  // No color is ever as low as a timing pulse.
-  claim result >= signal.pulse_threshold
-
-  wave = @u * signal.cosine[quarter] + @v * signal.sine[quarter]
-  u8(Int(signal.black_level) + @y + wave)
-}
-
 // Returns the level of a built-in color.
 pub fn level(index: u8, quarter: signal.Phase) -> u8 {
   // The strongest ones swing only a little past black and white, which the tables' sums rely on.
-  claim signal.black_level - min_swing <= result <= signal.black_level + white + min_swing
+  claim signal.black_level - min_swing <= result <= signal.black_level + white_height + min_swing
 
   colors[index].level(quarter)
 }
@@ -173,47 +147,11 @@ fn rises(first_hue: Hue, swing_of: fn(Color) -> Swing) -> [Rise; 64] {
   all
 }
 
-// This is README.md's formula.
-internal spec fn Color.carries(self, color: Rgb) -> Bool {
-  is_nearest(@y, 12 * color.red + 20 * color.green + 5 * color.blue, 74)
-    and is_nearest(@u, color.blue - 2 * @y, 4)
-    and is_nearest(@v, (color.red - 2 * @y) * 2, 5)
-}
-
-// The quotient is at most a half below `whole`, or less than a half above it.
-spec fn is_nearest(whole: Int, amount: Int, divisor: Int) -> Bool {
-  -divisor <= 2 * (amount - whole * divisor) < divisor
-}
-
-fn Color.from_rgb(color: Rgb) -> Color {
-  claim result.carries(color)
-
-  (red, green, blue) = (Int(color.red), Int(color.green), Int(color.blue))
-  y = rounded(12 * red + 20 * green + 5 * blue, 74)
-  Color { y: u8(y), u: i8(rounded(blue - 2 * y, 4)), v: i8(rounded((red - 2 * y) * 2, 5)) }
-}
-
-// Divides to the nearest whole number. Halves go upward, even below zero.
-inline fn rounded(amount: Int, divisor: Int) -> Int {
-  (2 * amount + divisor).floor_div(2 * divisor)
-}
-
 // Two indexes are sent with no color wave, at different levels.
 internal fn Palette.has_two_grays(self, first: u8, second: u8) -> Bool {
   (a, b) = (@entries[first], @entries[second])
   a.u == 0 and a.v == 0 and b.u == 0 and b.v == 0 and a.y != b.y
 }
-
-pub fn Color.rgb(self) -> Rgb {
-  Rgb {
-    red: to_byte(4 * @y + 5 * @v),
-    green: to_byte(4 * @y - 2 * @u - 3 * @v),
-    blue: to_byte(4 * @y + 8 * @u),
-  }
-}
-
-// The strongest colors are beyond what a screen can show.
-fn to_byte(half_steps: Int) -> u8 { u8(half_steps.ceil_div(2).clamp(0, 255)) }
 
 fn all_colors() -> [Color; 256] {
   var all = [black; 256]
@@ -225,7 +163,7 @@ fn all_colors() -> [Color; 256] {
 }
 
 fn mix(hue: Hue, brightness: Brightness) -> Color {
-  y = u8((brightness * white + 7) / 15)
+  y = u8((brightness * white_height + 7) / 15)
   if hue == 0 { return Color { y, u: 0, v: 0 } }
 
   // Near black and white, a screen has no room for a strong color.

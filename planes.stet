@@ -34,7 +34,7 @@ pub const rounding: i16 = 1 << (filters.fraction_bits - 3)
 pub type Luma = i16 where -8192 <= it < 8192
 
 // A u or a v, in 16ths of a level.
-pub type Color = i16 where -2048 <= it < 2048
+pub type ColorPart = i16 where -2048 <= it < 2048
 
 // Console pixel x is at `margin + x`. Painting needs one more pixel on each side, and the rest of
 // the margins only keep the strips aligned.
@@ -44,8 +44,8 @@ pub const size = console.width + 2 * margin
 pub data Planes {
   first_luma: [Luma; size] = [0; size],
   second_luma: [Luma; size] = [0; size],
-  u: [Color; size] = [0; size],
-  v: [Color; size] = [0; size],
+  u: [ColorPart; size] = [0; size],
+  v: [ColorPart; size] = [0; size],
 }
 
 // How much less a Luma is than the model's.

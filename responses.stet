@@ -17,7 +17,7 @@ import ./filters { Filter }
 import ./model { Drawing }
 import ./palette { Palette }
 import ./picture
-import ./planes { Color, Luma, Planes, Sign, StripNumber, Strips, lanes, margin }
+import ./planes { ColorPart, Luma, Planes, Sign, StripNumber, Strips, lanes, margin }
 import ./signal { Phase }
 
 const group_size = 4
@@ -175,7 +175,7 @@ inline fn mix(
   wave: Sign,
   is_comb: Bool,
   edit above: HalfColor,
-) -> (Luma, Color) {
+) -> (Luma, ColorPart) {
   own = color_sum >> color_shift
   partner = if is_comb { above } else { own }
   above = own

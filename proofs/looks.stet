@@ -16,14 +16,14 @@ pub proof fn pixel_is_drawn(rgba: [u8], frame: Frame, filter: Filter, x: Int, y:
 }
 
 // The samples that reach console pixel x all carry one color.
-pub spec fn is_flat(line: ColorLine, color: palette.Color, x: Int) -> Bool {
+pub spec fn is_flat(line: ColorLine, color: Color, x: Int) -> Bool {
   every at in 2 * x..2 * x + 14 {
     height(line.window, at)
       == color.y + on_wave(color.u, line.phase, at) + on_wave(color.v, line.phase + 3, at)
   }
 }
 
-pub proof fn flat_pixels(drawing: Drawing, flat: palette.Color, x: Int) {
+pub proof fn flat_pixels(drawing: Drawing, flat: Color, x: Int) {
   require x >= 0,
     drawing.has_color,
     is_flat(drawing.line, flat, x),
@@ -45,7 +45,7 @@ pub proof fn flat_pixels(drawing: Drawing, flat: palette.Color, x: Int) {
   }
 }
 
-proof fn flat_color(line: ColorLine, flat: palette.Color, x: Int, at: Int) {
+proof fn flat_color(line: ColorLine, flat: Color, x: Int, at: Int) {
   require x >= 0, is_flat(line, flat, x), 2 * x + 5 <= at < 2 * x + 9
   claim color(line.window, line.phase, at) == 16 * flat.u
     and color(line.window, line.phase + 3, at) == 16 * flat.v
