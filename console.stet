@@ -3,6 +3,7 @@
 import bytes { Bytes }
 import cpu/simd512
 import ./art { Art, ArtError }
+import ./built_in_tables
 import ./color { Color }
 import ./palette { Palette }
 import ./signal { Phase, samples_per_line }
@@ -267,7 +268,7 @@ internal spec fn Row.level_at(self, colors: Palette, border: u8?, at: Int) -> u8
 }
 
 // As many levels as fill a vector.
-type Levels = [palette.Level; 64]
+type Levels = [built_in_tables.Level; 64]
 
 // Only the built-in palette has tables that are small enough for a vector.
 internal simd fn picture_line(row: Row) -> Line {
@@ -286,7 +287,7 @@ internal simd fn picture_line(row: Row) -> Line {
     start = 64 * part
     var first: Levels = [signal.black_level; 64], second: Levels = [signal.black_level; 64]
     for x in 0..64 {
-      (first[x], second[x]) = palette.two_levels(row.pixels[start + x], u8(x % 2) != flip)
+      (first[x], second[x]) = built_in_tables.two_levels(row.pixels[start + x], u8(x % 2) != flip)
     }
 
     for x in 0..64 {

@@ -6,6 +6,7 @@ pub module
 must only panic explicitly
 
 import ./art
+import ./built_in
 import ./console
 import ./filters
 import ./palette
@@ -29,15 +30,15 @@ pub type ArtError = art.ArtError
 pub type RowsOutsideFrame = console.RowsOutsideFrame
 pub type Palette = palette.Palette
 pub type WrongColorCount = palette.WrongColorCount
-pub type Hue = palette.Hue
-pub type Brightness = palette.Brightness
+pub type Hue = built_in.Hue
+pub type Brightness = built_in.Brightness
 pub type Television = television.Television
 pub type Filter = filters.Filter
 pub type Picture = picture.Picture
 pub type Rgb = picture.Rgb
 
 // Returns a color's index in the built-in palette.
-pub fn color_index(hue: Hue, brightness: Brightness) -> u8 { palette.color_index(hue, brightness) }
+pub fn color_index(hue: Hue, brightness: Brightness) -> u8 { built_in.color_index(hue, brightness) }
 
 // Returns the color that the television shows for a flat area of one built-in index.
-pub fn color_of(index: u8) -> Rgb { palette.colors[index].rgb() }
+pub fn color_of(index: u8) -> Rgb { built_in.entries[index].rgb() }

@@ -1,28 +1,5 @@
 import ./tests/helpers { rgb }
 
-test "grays run from black to white, and have no wave" {
-  expect colors[0x00] == Color { y: 0, u: 0, v: 0 }
-  expect colors[0x0f] == Color { y: 128, u: 0, v: 0 }
-  for index in 1..16 { expect colors[index].y > colors[index - 1].y }
-}
-
-test "a color swings around its brightness" {
-  blue = color_index(1, 8)
-  expect blue == 0x18
-  expect [0, 1, 2, 3].map(quarter => level(blue, quarter)) == [188, 148, 108, 148]
-}
-
-test "no two indexes have the same color" {
-  expect Set.of(colors.map(color => (color.y, color.u, color.v))).size == 256
-}
-
-test "the small tables have every color's levels" {
-  for index in u8(0)..=255 {
-    expect two_levels(index, false) == (level(index, 0), level(index, 1))
-    expect two_levels(index, true) == (level(index, 2), level(index, 3))
-  }
-}
-
 test "a palette says how its colors are shown, and the remaining indexes are black" {
   own = Palette.from_colors([rgb(255, 0, 0), rgb(0, 0, 255), rgb(41, 173, 255), rgb(255, 255, 255)])
   expect [u8(0), 1, 2, 3].map(index => own.color_of(index))
@@ -49,7 +26,8 @@ test "a copied entry is sent as its original is, and not as the color that's sho
 
   own.set(0, rgb(170, 130, 255))
   expect own.entries[0] == Color { y: 80, u: 24, v: 4 }
-  expect own.entries[1..] == colors[1..] and Palette.built_in().color_of(0) == rgb(0, 0, 0)
+  expect own.entries[1..] == built_in.entries[1..]
+    and Palette.built_in().color_of(0) == rgb(0, 0, 0)
 }
 
 test "colors cycle by being copied from the palette as it was" {

@@ -12,6 +12,7 @@ part proofs/rows, proofs/sums, proofs/tables
 
 import masks
 import cpu/simd512
+import ./built_in
 import ./console { Frame, Row }
 import ./filters { Filter }
 import ./model { Drawing }
@@ -268,8 +269,8 @@ fn tabulate(phase: Phase) -> Table {
       colors = if half == 0 { chroma.u } else { chroma.v }
 
       for index in 0..256 {
-        height =
-          Int(palette.level(u8(index), (signal.picture_start + x + phase) % 4)) - signal.black_level
+        height = Int(built_in.level_of_index(u8(index), (signal.picture_start + x + phase) % 4))
+          - signal.black_level
         for pixel in 0..block_size {
           color = height * colors[2 * pixel + half + 1] / 2
           own = if pixel == place + 2 {

@@ -15,7 +15,8 @@ fn weigh(height: i16, distance: i16) -> Int {
 // What a table should have in one lane.
 fn response(phase: Phase, place: Place, index: u8, lane: Lane) -> Int {
   (source, pixel, plane) = (place + 2, lane % block_size, lane / block_size)
-  height = i16(palette.level(index, (2 * source + plane % 2 + phase) % 4)) - i16(signal.black_level)
+  height = i16(built_in.level_of_index(index, (2 * source + plane % 2 + phase) % 4))
+    - i16(signal.black_level)
   ripple = weigh(height, i16(pixel - source))
   if plane < 2 {
     own = if pixel == source { 32 * Int(height) - planes.luma_offset } else { 0 }
@@ -109,7 +110,8 @@ proof fn finds_response(table: Table, offsets: Offsets, row: Row, source: Int, l
 
   spec index = row.pixels.get(source - margin) else 0
   prove height
-    == palette.level(index, (2 * source + plane % 2 + row.phase()) % 4) - signal.black_level
+    == built_in.level_of_index(index, (2 * source + plane % 2 + row.phase()) % 4)
+      - signal.black_level
   prove look_up(table, offsets, source, lane)
     == response(row.phase(), (source + 2) % group_size, index, lane)
 }
