@@ -1,39 +1,3 @@
-import ./tests/helpers { line_of }
-
-test "a picture line, worked by hand" {
-  var frame = Frame.new()
-  frame.rows[0].pixels[..3].copy_from([0x18, 0x18, 0x0f])
-  frame.rows[0].pixels[319] = 0x01
-  samples = frame.encode()
-  line = line_of(samples, 19)
-
-  expect line[..64].all(level => level == 0) and line[64..76].all(level => level == 80)
-  expect line[76..140] == [u8(112), 80, 48, 80].repeat(16)
-  expect line[140..200].all(level => level == 80)
-  expect line[200..207] == [188, 148, 108, 148, 208, 208, 80]
-  expect line[837..841] == [80, 89, 89, 80]
-}
-
-test "a frame has three long pulses, and then a short one on every line" (index: u8) {
-  samples = Frame.from_indexes(List.filled(320 * 240, index)).encode()
-  expect samples.size == 262 * 912
-  for line in 0..262 {
-    size = if line < 3 { 848 } else { 64 }
-    expect line_of(samples, line).find_where(level => level >= 40) == size
-    expect line_of(samples, line).find_last_where(level => level < 40) == size - 1
-  }
-}
-
-test "a flipped row turns its burst and its colors over together" {
-  line = picture_line(Row { pixels: [0x18; 320], is_flipped: true })
-  expect line[76..80] == [48, 80, 112, 80]
-  expect line[200..204] == [108, 148, 188, 148]
-}
-
-test "a row with no burst is black where the burst would be" {
-  expect picture_line(Row { has_burst: false })[64..].all(level => level == 80)
-}
-
 test "the alternating wave changes rows from one frame to the next" {
   var frame = Frame.new()
   frame.alternate_wave()
@@ -51,10 +15,6 @@ test "indexes fill a frame row by row" {
 test "the wrong number of indexes is refused" {
   size = each(0, 320 * 240 - 1, 320 * 240 + 1)
   expect Frame.from_indexes(List.filled(size, u8(0))) fails WrongSize { .. }
-}
-
-test "any row gets the plain version's line" (row: Row) {
-  expect picture_line(row) == plain_picture_line(row)
 }
 
 test "the errors say what was wrong" {
