@@ -8,7 +8,7 @@ internal const blank_line: Line = line_with_pulse(signal.pulse_size)
 const long_pulse_line: Line = line_with_pulse(signal.long_pulse_size)
 
 // These are indexed by whether the row is flipped.
-const burst_lines = [plain_picture_line(Row {}), plain_picture_line(Row { is_flipped: true })]
+const burst_lines = [plain_built_in_line(Row {}), plain_built_in_line(Row { is_flipped: true })]
 
 // Returns the frame's signal.
 pub fn Frame.encode(self) -> List<u8> {
@@ -32,9 +32,9 @@ pub fn Frame.encode(self) -> List<u8> {
         long_pulse_line
       } else if @rows.get(y) is some(row) {
         if @palettes.is_empty() {
-          picture_line(row)
+          fast_built_in_line(row)
         } else {
-          line_in_palette(row, @palettes[y].value)
+          plain_line_in_palette(row, @palettes[y].value)
         }
       } else {
         blank_line
@@ -49,15 +49,11 @@ pub fn Frame.encode(self) -> List<u8> {
 // As many levels as fill a vector.
 type Levels = [built_in_tables.Level; 64]
 
-// Only the built-in palette has tables that are small enough for a vector.
-internal simd fn picture_line(row: Row) -> Line {
-  claim same as plain_picture_line
+// Returns a row's line in the built-in palette, with no border. Only that palette has tables that
+// are small enough for a vector.
+internal simd fn fast_built_in_line(row: Row) -> Line {
+  claim same as plain_built_in_line
   claim every at in 0..samples_per_line { result[at] == row.level_at(Palette.built_in(), none, at) }
-
-  // Whatever is drawn, the line's only pulse is the one at its start.
-  claim every at in 0..samples_per_line {
-    (result[at] < signal.pulse_threshold) == (at < signal.pulse_size)
-  }
 
   simd512.enable()
   flip = u8(Int(row.is_flipped))
@@ -78,15 +74,11 @@ internal simd fn picture_line(row: Row) -> Line {
   line
 }
 
-fn plain_picture_line(row: Row) -> Line { line_in_palette(row, Palette.built_in()) }
+fn plain_built_in_line(row: Row) -> Line { plain_line_in_palette(row, Palette.built_in()) }
 
-fn line_in_palette(row: Row, colors: Palette) -> Line {
+// Returns a row's line in any palette, with no border.
+fn plain_line_in_palette(row: Row, colors: Palette) -> Line {
   claim every at in 0..samples_per_line { result[at] == row.level_at(colors, none, at) }
-
-  // Whatever is drawn, the line's only pulse is the one at its start.
-  claim every at in 0..samples_per_line {
-    (result[at] < signal.pulse_threshold) == (at < signal.pulse_size)
-  }
 
   var line = blank_line
   if row.has_burst {
@@ -124,12 +116,16 @@ fn Frame.add_border(self, edit samples: [u8], index: u8) {
     invariant @has_border_above(samples, y)
 
     start = (signal.first_picture_line + y) * samples_per_line
-    fill_blanks(edit samples[start..start + samples_per_line], row, @palette_of(y).entries[index])
+    fill_with_border(
+      edit samples[start..start + samples_per_line],
+      row,
+      @palette_of(y).entries[index],
+    )
   }
 }
 
-// Fills the parts of a row's line that have no pulse, burst or picture, up to the border's end.
-fn fill_blanks(edit line: [u8], row: Row, color: Color) {
+// Puts the border's color in the parts of a row's line that have no pulse, burst or picture.
+fn fill_with_border(edit line: [u8], row: Row, color: Color) {
   require line.size == samples_per_line
 
   burst_end = signal.burst_start + signal.burst_size

@@ -25,15 +25,15 @@ test "a frame has three long pulses, and then a short one on every line" (index:
 }
 
 test "a flipped row turns its burst and its colors over together" {
-  line = picture_line(Row { pixels: [0x18; 320], is_flipped: true })
+  line = fast_built_in_line(Row { pixels: [0x18; 320], is_flipped: true })
   expect line[76..80] == [48, 80, 112, 80]
   expect line[200..204] == [108, 148, 188, 148]
 }
 
 test "a row with no burst is black where the burst would be" {
-  expect picture_line(Row { has_burst: false })[64..].all(level => level == 80)
+  expect fast_built_in_line(Row { has_burst: false })[64..].all(level => level == 80)
 }
 
 test "any row gets the plain version's line" (row: Row) {
-  expect picture_line(row) == plain_picture_line(row)
+  expect fast_built_in_line(row) == plain_built_in_line(row)
 }

@@ -53,7 +53,7 @@ test "a burst gives the wave's phase" {
 
 test "a burst counts down to half of its strength" {
   (amplitude, expected) = each((16, Phase.of(0)), (15, none), (0, none))
-  var line = console.picture_line(Row { pixels: [0x18; 320] })
+  var line = console.fast_built_in_line(Row { pixels: [0x18; 320] })
   for at in 76..140 { line[at] = u8(80 + amplitude * signal.cosine[at % 4]) }
   expect first_scan(line).burst == expected
 }
