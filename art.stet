@@ -1,9 +1,9 @@
 // Finds the palette of finished art, and each pixel's index in it.
 
-import ./console
 import ./picture { Rgb }
+import ./signal { picture_lines, pixels_per_line }
 
-const pixel_count = console.width * console.height
+const pixel_count = pixels_per_line * picture_lines
 
 pub type ArtError = wrong_size(Size) | too_many_colors
 
@@ -11,7 +11,7 @@ ArtError is Shown {
   fn text(self) -> Text {
     match self {
       :wrong_size(size) =>
-        "art needs {console.width} x {console.height} pixels of 4 bytes, but got {size} bytes"
+        "art needs {pixels_per_line} x {picture_lines} pixels of 4 bytes, but got {size} bytes"
       :too_many_colors => "art can have up to 256 colors, but got more"
     }
   }

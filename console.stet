@@ -11,7 +11,7 @@ import ./color { Color }
 import ./palette { Palette }
 import ./signal { Phase, samples_per_line }
 
-pub const width = signal.picture_size / 2
+pub const width = signal.pixels_per_line
 pub const height = signal.picture_lines
 
 pub data Row {

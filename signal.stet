@@ -27,6 +27,7 @@ pub const burst_start = 76
 pub const burst_size = 64
 pub const picture_start = 200
 pub const picture_size = 640
+pub const pixels_per_line = picture_size / 2
 
 // A wave that ran up to the next pulse would let slight noise start that pulse early.
 pub const border_end = 908
