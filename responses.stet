@@ -51,10 +51,19 @@ type Offset = u16 where it <= place_size - lanes
 type Offsets = [Offset; planes.size]
 type RowColors = [[HalfColor; planes.size]; 2]
 
+// The tables have only the built-in palette, with black on both sides of a row. Making them for
+// another palette would take far longer than filtering its rows does.
+pub fn can_draw(frame: Frame) -> Bool {
+  // `watch` claims its speed in terms of this, so refusing more frames has to break a proof.
+  claim if frame.palettes.is_empty() and frame.border is none { result }
+
+  frame.palettes.is_empty() and frame.border is none
+}
+
 // Draws the whole picture.
 pub simd fn draw(frame: Frame, filter: Filter, edit rgba: [u8]) {
   require rgba.size == picture.row_size * picture.height
-  proved require frame.palettes.is_empty(), frame.border is none
+  proved require can_draw(frame)
   claim model.has_rows(rgba, frame, filter, picture.height)
 
   simd512.enable()

@@ -53,7 +53,8 @@ pub fn Television.new(filter: Filter = :notch) -> Television {
 
 // Returns whether the set is following the signal's timing pulses, and not its own pace. It isn't
 // for the rest of a frame, once one of that frame's first three lines has had no long pulse. A jump
-// in the middle of a frame can still leave the picture out of place until the set ends that frame.
+// in the middle of a frame can still leave the picture out of place until the set's own frame ends,
+// which may be most of the console's next one.
 pub fn Television.is_locked(self) -> Bool { @beam.is_locked() }
 
 // Shows one frame from a console, with exactly the effect of `receive(frame.encode())`. While the
@@ -79,33 +80,34 @@ pub fn Television.watch(edit self, frame: Frame) {
   }
 
   // Falling back would give the same pixels, so this says that it doesn't.
-  claim if (old self).is_in_step() and frame.palettes.is_empty() and frame.border is none {
-    Television.receive never called
+  claim if (old self).is_in_step() and responses.can_draw(frame) { Television.receive never called }
+
+  proof if @is_in_step() {
+    scanning.follows_a_frame(@state(), @pending, frame)
+    scanning.shows_gray_rows(end.rgba, frame, @filter)
+    scanning.leaves_gray_rows(@state(), all)
   }
 
-  // Until then, its lines or its frames straddle the console's, which the tables don't cover.
-  if not @is_in_step() { return @plain_watch(frame) }
-
-  proof scanning.follows_a_frame(@state(), @pending, frame)
-  proof scanning.shows_gray_rows(end.rgba, frame, @filter)
-  proof scanning.leaves_gray_rows(@state(), all)
-
-  // Making tables for another palette would take far longer than filtering its rows does.
-  if not frame.palettes.is_empty() { return @plain_watch(frame) }
-
-  // The tables' path has black on both sides of a row.
-  if frame.border is not none { return @plain_watch(frame) }
+  // Out of step, the set's lines or frames straddle the console's, which the tables don't cover.
+  if not (@is_in_step() and responses.can_draw(frame)) { return @plain_watch(frame) }
 
   @picture.draw((edit rgba) => responses.draw(frame, @filter, edit rgba))
   proof model.has_one_picture(@picture.rgba, end.rgba, frame, @filter)
+  @skip_to_end_of_frame()
+}
+
+fn Television.plain_watch(edit self, frame: Frame) { @receive(frame.encode()) }
+
+// The tables only draw pixels, so this leaves the rest of the set as scanning a clean frame would.
+// The frame's last line is held until the next one begins. The line before that is blank, so it
+// leaves no color for a comb.
+fn Television.skip_to_end_of_frame(edit self) {
   @count_frame()
   @beam = Beam.locked_at_last_line()
   @pending.clear()
   @pending.extend(console.blank_line)
   @above = none
 }
-
-fn Television.plain_watch(edit self, frame: Frame) { @receive(frame.encode()) }
 
 // Returns whether a console's frame that came next would be scanned from its first line. A line is
 // only scanned once the next has begun, so a set that has followed a frame still holds its last.
