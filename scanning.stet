@@ -1,6 +1,6 @@
 // What a whole signal does to a set, a line at a time. Only claims use this.
 
-part proofs/gray, proofs/in_step, proofs/locking, proofs/noise, proofs/pace
+part proofs/gray, proofs/in_step, proofs/locking, proofs/noise, proofs/pace, proofs/sent_lines
 
 import ./console { Frame, Row }
 import ./filters { ColorLine, Filter, Window }

@@ -40,16 +40,3 @@ pub proof fn shows_gray_rows(rgba: [u8], frame: Frame, filter: Filter) {
   require model.has_rows(rgba, frame, filter, picture.height)
   claim every y, row in frame.rows { row.has_burst or is_gray_row(rgba, y) }
 }
-
-// Noise of up to 15 levels either way can't give a line a burst, take one away or turn it.
-pub proof fn bursts_withstand_noise(row: Row, colors: Palette, border: u8?, line: [u8]) {
-  require line.size >= 140,
-    every at in 76..140 { -15 <= line[at] - row.level_at(colors, border, at) <= 15 }
-  claim timing.burst_phase(line) == if row.has_burst { row.phase() } else { none }
-
-  spec swing = if not row.has_burst { 0 } else if row.is_flipped { -64 } else { 64 }
-  prove every cycles in 0..17 {
-    -30 * cycles <= timing.swing(line, 0, cycles) - swing * cycles <= 30 * cycles
-      and -30 * cycles <= timing.swing(line, 1, cycles) <= 30 * cycles
-  }
-}

@@ -9,35 +9,6 @@ spec fn from_line(frame: Frame, k: Int) -> [u8] {
   frame.signal()[k * 912..]
 }
 
-// What the beam finds on a console's line. The last line isn't scanned until more has arrived.
-proof fn console_line(frame: Frame, k: Int) {
-  spec line = from_line(frame, k)[..lookahead]
-
-  require 0 <= k < 261
-
-  claim timing.next_pulse(line) == 912
-  claim timing.is_long_pulse(line, 0) == (k < 3)
-  claim every at in 0..912 { line[at] == frame.level_at(k, at) }
-
-  prove every at in 0..lookahead {
-    (line[at] < 40) == (at < signal.pulse_size_of(k) or at >= 912)
-  }
-
-  prove timing.is_pulse(line, 912)
-}
-
-proof fn console_burst(row: Row, colors: Palette, border: u8?, line: [u8]) {
-  require line.size == lookahead,
-    every at in 0..912 { line[at] == row.level_at(colors, border, at) }
-  claim timing.burst_phase(line) == if row.has_burst { row.phase() } else { none }
-  claim window_of(line) == model.line_of(row, colors, border).window
-
-  spec swing = if not row.has_burst { 0 } else if row.is_flipped { -64 } else { 64 }
-  prove every cycles in 0..17 {
-    timing.swing(line, 0, cycles) == swing * cycles and timing.swing(line, 1, cycles) == 0
-  }
-}
-
 // The set has scanned a frame's first k lines.
 spec fn State.has_followed(self, frame: Frame, k: Int) -> Bool {
   y = k - 19
@@ -52,7 +23,7 @@ spec fn State.has_followed(self, frame: Frame, k: Int) -> Bool {
 }
 
 proof fn follows_a_line(state: State, frame: Frame, k: Int) {
-  spec line = from_line(frame, k)[..lookahead]
+  spec line = sent_line(frame.signal(), k)
   spec next = state.after_line(line)
 
   require 1 <= k < 261, state.has_followed(frame, k)
@@ -61,11 +32,13 @@ proof fn follows_a_line(state: State, frame: Frame, k: Int) {
   claim next.frames_scanned
     == if k == 258 { counted(state.frames_scanned, 1) } else { state.frames_scanned }
 
-  console_line(frame, k)
+  console_line(frame, frame.signal(), k)
   if 19 <= k < 259 {
     spec y = k - 19
     spec drawing = state.drawing(window_of(line), state.beam.burst(line))
-    console_burst(frame.rows[y], frame.palette_of(y), frame.border, line)
+    prove every at in 0..912 { line[at] == frame.level_at(k, at) }
+    prove window_of(line) == model.line_at(frame, y).window
+    bursts_withstand_noise(frame.rows[y], frame.palette_of(y), frame.border, line)
     model.gray_ignores_phase(model.line_at(frame, y))
     prove next.rgba == with_row(state.rgba, y, drawing)
     model.adds_a_row(state.rgba, next.rgba, frame, state.filter, y)
@@ -84,42 +57,11 @@ proof fn follows_the_rest(state: State, frame: Frame, k: Int) {
   decreases 261 - k
 
   if k < 261 {
-    spec line = from_line(frame, k)[..lookahead]
-    passes_a_line(state, frame, k)
+    spec line = sent_line(frame.signal(), k)
+    passes_a_line(state, frame, frame.signal(), k)
     follows_a_line(state, frame, k)
     follows_the_rest(state.after_line(line), frame, k + 1)
   }
-}
-
-proof fn passes_a_line(state: State, frame: Frame, k: Int) {
-  spec line = from_line(frame, k)[..lookahead]
-
-  require 0 <= k < 261
-
-  claim state.after(from_line(frame, k)) == state.after_line(line).after(from_line(frame, k + 1))
-  claim leftover(from_line(frame, k)) == leftover(from_line(frame, k + 1))
-
-  console_line(frame, k)
-}
-
-proof fn leaves_the_last_line(state: State, frame: Frame, k: Int) {
-  require 0 <= k <= 261
-  claim leftover(from_line(frame, k)) == console.blank_line[..]
-  decreases 261 - k
-
-  if k < 261 {
-    passes_a_line(state, frame, k)
-    leaves_the_last_line(state, frame, k + 1)
-  }
-}
-
-// A set that holds the last line of one frame scans it as soon as the next frame comes.
-proof fn passes_the_held_line(state: State, frame: Frame) {
-  spec all = console.blank_line[..] + frame.signal()
-  spec line = all[..lookahead]
-  claim timing.next_pulse(line) == 912 and not timing.is_long_pulse(line, 0)
-  claim state.after(all) == state.after_line(line).after(frame.signal())
-  claim leftover(all) == leftover(frame.signal())
 }
 
 // A beam that's at a pulse, and has finished its picture, takes the next frame from its start.
@@ -140,11 +82,11 @@ pub proof fn follows_a_frame(state: State, held: [u8], frame: Frame) {
     state.after_line((held + frame.signal())[..lookahead])
   }
 
-  passes_the_held_line(state, frame)
+  if held.size > 0 { passes_the_held_line(state, held, frame, frame.signal()) }
   prove held.size > 0 or held + frame.signal() == frame.signal()
-  spec first = start.after_line(from_line(frame, 0)[..lookahead])
-  console_line(frame, 0)
-  passes_a_line(start, frame, 0)
+  spec first = start.after_line(sent_line(frame.signal(), 0))
+  console_line(frame, frame.signal(), 0)
+  passes_a_line(start, frame, frame.signal(), 0)
   follows_the_rest(first, frame, 1)
-  leaves_the_last_line(state, frame, 0)
+  leaves_the_last_line(state, frame, frame.signal(), 0)
 }

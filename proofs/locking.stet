@@ -16,7 +16,7 @@ pub proof fn gets_nearer(state: State, held: [u8], frame: Frame) {
     follows_a_frame(state, held, frame)
   } else if state.beam.is_at_pulse and held == console.blank_line[..] {
     spec start = state.after_line(all[..lookahead])
-    passes_the_held_line(state, frame)
+    passes_the_held_line(state, held, frame, frame.signal())
     counts_lines(start, frame, 0)
   }
 }
@@ -67,7 +67,7 @@ proof fn drifts(state: State, frame: Frame, start: Int) {
     spec k = (start + 916) / 912
     prove timing.is_pulse(line, 912 * k - start)
     counts_lines(next, frame, k)
-    leaves_the_last_line(next, frame, k)
+    leaves_the_last_line(next, frame, frame.signal(), k)
   }
 }
 
@@ -97,8 +97,8 @@ proof fn counts_lines(state: State, frame: Frame, k: Int) {
   decreases 261 - k
 
   if k < 261 {
-    console_line(frame, k)
-    counts_lines(state.after_line(from_line(frame, k)[..lookahead]), frame, k + 1)
+    console_line(frame, frame.signal(), k)
+    counts_lines(state.after_line(sent_line(frame.signal(), k)), frame, k + 1)
   }
 }
 
@@ -162,12 +162,12 @@ pub proof fn locks_on_the_first_line(state: State, held: [u8], frame: Frame, siz
     }
 
     if held.size > 0 {
-      passes_the_held_line(state, frame)
+      passes_the_held_line(state, held, frame, frame.signal())
       prove (held + samples)[..lookahead] == (console.blank_line[..] + frame.signal())[..lookahead]
     }
 
     if size >= lookahead {
-      console_line(frame, 0)
+      console_line(frame, frame.signal(), 0)
       keeps_the_lock(start.after_line(samples[..lookahead]), frame, 1, size)
     }
   }
@@ -185,7 +185,7 @@ proof fn keeps_the_lock(state: State, frame: Frame, k: Int, size: Int) {
   decreases 262 - k
 
   if samples.size >= lookahead {
-    console_line(frame, k)
+    console_line(frame, frame.signal(), k)
     keeps_the_lock(state.after_line(samples[..lookahead]), frame, k + 1, size)
   }
 }
