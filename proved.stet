@@ -47,19 +47,9 @@ pub fn scans_without_pulses(take set: Television, first: [u8], rest: [u8], frame
   not set.is_locked() and set.frames_scanned == count.saturating_add(frames)
 }
 
-// Only a long pulse says where a frame starts, so a new set isn't locked until it's had one.
-pub fn needs_a_long_pulse_to_lock(filter: Filter, samples: [u8]) -> Bool {
-  proved require every at in 0..samples.size { not timing.is_long_pulse(samples, at) }
-  claim result
-
-  var set = Television.new(filter)
-  proof scanning.stays_unlocked(set.state(), set.held() + samples)
-  set.receive(samples)
-  not set.is_locked()
-}
-
 // A set is locked just when a pulse starts its next line, and long pulses started the first three
-// lines of its frame, or as many of them as it has scanned. The samples are all that it was shown.
+// lines of its frame, or as many of them as it has scanned. That's at least one, so a new set isn't
+// locked until it has had a long pulse. The samples are all that it was shown.
 pub fn locks_on_three_long_pulses(filter: Filter, samples: [u8]) -> ProofOnly<Bool> {
   claim result
 
@@ -69,10 +59,11 @@ pub fn locks_on_three_long_pulses(filter: Filter, samples: [u8]) -> ProofOnly<Bo
   spec (beam, starts) = (set.state().beam, timing.long_starts(samples, true))
   spec first = starts.size - beam.lines
   proof_only(
-    set.is_locked()
-      == (beam.is_at_pulse
-        and first >= 0
-        and every line in first..min(first + 3, starts.size) { starts[line] })
+    first < starts.size
+      and set.is_locked()
+        == (beam.is_at_pulse
+          and first >= 0
+          and every line in first..min(first + 3, starts.size) { starts[line] })
   )
 }
 

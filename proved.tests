@@ -27,10 +27,6 @@ test "a set that's new, or has watched a frame, is locked all through the next" 
   )
 }
 
-test "the ordinary lines of a frame have no long pulse" {
-  expect needs_a_long_pulse_to_lock(:notch, random_frame(1).encode()[3 * 912 + 780..60 * 912])
-}
-
 test "the smallest flat area keeps its color, and the shortest dither melts" (a: u8, b: u8) {
   var frame = random_frame(1)
   for y in 9..=10 { frame.rows[y].pixels[..7].fill(a) }

@@ -102,25 +102,6 @@ proof fn counts_lines(state: State, frame: Frame, k: Int) {
   }
 }
 
-// Nothing but a long pulse gives the beam the start of a frame.
-pub proof fn stays_unlocked(state: State, samples: [u8]) {
-  require not state.beam.has_frame_lock
-  require every at in 0..samples.size { not timing.is_long_pulse(samples, at) }
-  claim not state.after(samples).beam.has_frame_lock
-
-  decreases samples.size
-
-  if samples.size >= lookahead {
-    spec line = samples[..lookahead]
-    spec size = timing.line_size(line)
-    prove every at in 0..samples.size - size { not timing.is_long_pulse(samples[size..], at) } by {
-      prove not timing.is_long_pulse(samples, size + at)
-    }
-
-    stays_unlocked(state.after_line(line), samples[size..])
-  }
-}
-
 // The beam has a frame's lock just if none of that frame's first three lines lacked a long pulse.
 // `first` is where the frame began among the signal's lines, which may be before them all.
 pub proof fn checks_long_pulses(state: State, samples: [u8]) {

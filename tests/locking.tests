@@ -111,6 +111,12 @@ test "a short silence at level 0 passes for a long pulse, but only until the nex
   expect not set.is_locked()
 }
 
+test "a frame's ordinary lines don't lock a new set" {
+  var set = Television.new()
+  set.receive(random_frame(1).encode()[3 * 912 + 780..60 * 912])
+  expect not set.is_locked()
+}
+
 // At each of these, an ordinary pulse comes just where a long one would still be low.
 test "a new set that's tuned in to the middle of a frame isn't locked before the next one" {
   var set = Television.new()
