@@ -117,6 +117,17 @@ pub spec fn State.kept_its_pace(self, start: State, size: Int, held: Int) -> Boo
     }
 }
 
+// There are three ways to say that a set will take a console's next frame from its first line.
+//
+// - `Television.is_in_step` is README.md's "in step", and the only one that runs. The set is new,
+//   or is at the very end of a frame and holds its clean last line.
+// - `is_ready` also allows a beam that's a few lines early or late. A set that's locking on gets
+//   this far first, and one more clean frame puts it in step.
+// - `is_steady` also allows noise on the line that's held. A noisy frame leaves a set like this, so
+//   the proof about noise can go on from one frame to the next.
+//
+// A set that's in step is both ready and steady, but neither of those implies the other.
+
 // The set is between two pictures, and a frame that came next would start one of its lines.
 pub spec fn State.is_ready(self, held: [u8]) -> Bool {
   @beam.is_at_pulse

@@ -111,6 +111,7 @@ fn Television.skip_to_end_of_frame(edit self) {
 
 // Returns whether a console's frame that came next would be scanned from its first line. A line is
 // only scanned once the next has begun, so a set that has followed a frame still holds its last.
+// scanning.stet says how the proofs' `is_ready` and `is_steady` differ from this.
 internal fn Television.is_in_step(self) -> Bool {
   (@beam.is_at_last_line() and @pending == console.blank_line)
     or (@beam == Beam.new() and @pending.is_empty())
