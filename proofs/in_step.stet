@@ -83,7 +83,6 @@ pub proof fn follows_a_frame(state: State, held: [u8], frame: Frame) {
   }
 
   if held.size > 0 { passes_the_held_line(state, held, frame, frame.signal()) }
-  prove held.size > 0 or held + frame.signal() == frame.signal()
   spec first = start.after_line(sent_line(frame.signal(), 0))
   console_line(frame, frame.signal(), 0)
   passes_a_line(start, frame, frame.signal(), 0)

@@ -142,10 +142,7 @@ pub proof fn locks_on_the_first_line(state: State, held: [u8], frame: Frame, siz
       state.after_line((held + samples)[..lookahead])
     }
 
-    if held.size > 0 {
-      passes_the_held_line(state, held, frame, frame.signal())
-      prove (held + samples)[..lookahead] == (console.blank_line[..] + frame.signal())[..lookahead]
-    }
+    if held.size > 0 { passes_the_held_line(state, held, frame, frame.signal()) }
 
     if size >= lookahead {
       console_line(frame, frame.signal(), 0)

@@ -61,7 +61,6 @@ proof fn passes_the_held_line(state: State, held: [u8], frame: Frame, samples: [
   claim leftover(held + samples) == leftover(samples)
 
   prove timing.is_pulse(line, 912)
-  prove (held + samples)[912..] == samples
 }
 
 // The set is left holding the frame's last line, which is sent blank.
